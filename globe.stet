@@ -1,0 +1,4 @@
+// Positions, displacements and bounding boxes on a sphere, with arithmetic that stays correct
+// across the date line and at the poles.
+
+pub module
