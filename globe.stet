@@ -2,3 +2,24 @@
 // across the date line and at the poles.
 
 pub module
+
+must only panic explicitly
+
+import ./src/angles
+import ./src/numbers
+import ./src/position
+
+// An exact angle, in whole billionths of a degree. One of those is 0.11 mm on the Earth.
+pub type Degrees = angles.Degrees
+
+// From -90 at the south pole to 90 at the north pole.
+pub type Latitude = angles.Latitude
+
+// From -180 up to 180, which is spelled -180. East is positive.
+pub type Longitude = angles.Longitude
+
+// A place on a sphere. Every spelling of the same place compares equal.
+pub type Position = position.Position
+
+// The failure for a float that can't be used.
+pub type BadNumber = numbers.BadNumber

@@ -1,0 +1,15 @@
+// Laws about several calls. This file is only here for its proofs, and users can't import it.
+
+import ./globe { Degrees, Position }
+
+// Whatever angles name a place, they give that place's one value.
+pub proof fn every_spelling_is_equal(place: Position, latitude: Degrees, longitude: Degrees) {
+  claim (Position(latitude, longitude) == place) == place.is_spelled(latitude, longitude)
+}
+
+pub proof fn coordinates_in_range_are_kept(latitude: Degrees, longitude: Degrees) {
+  require -90 < latitude < 90, -180 <= longitude < 180
+
+  claim Position(latitude, longitude).latitude == latitude
+  claim Position(latitude, longitude).longitude == longitude
+}

@@ -1,0 +1,29 @@
+// Exact angles.
+
+import ./numbers { check_finite }
+
+pub type Degrees = Decimal(9)
+pub type Latitude = Degrees where -90 <= it <= 90
+pub type Longitude = Degrees where -180 <= it < 180
+
+const full_turn: Degrees = 360
+
+// Whether an angle, given in billionths of a degree, is a whole number of turns.
+internal spec fn is_whole_turns(units: Int) -> Bool { units % 360_000_000_000 == 0 }
+
+// Returns the same direction, between -180 and 180.
+internal fn wrap(angle: Degrees) -> Longitude {
+  claim is_whole_turns(result.units - angle.units)
+
+  positive = Degrees.units(angle.units.floor_mod(full_turn.units))
+  if positive < 180 { positive } else { positive - full_turn }
+}
+
+// Rounds to the nearest exact angle, give or take whole turns. Ties go to the even one, since no
+// other rule rounds an angle the same way after it's negated or turned.
+internal fn from_float(degrees: F64) -> Degrees {
+  check_finite(degrees)
+  Degrees.from_float(degrees, :half_even)
+    else Degrees.from_float(degrees.floor_mod(360.0), :half_even)
+    else panic("an angle of less than a turn fits")
+}
