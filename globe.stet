@@ -8,6 +8,7 @@ must only panic explicitly
 import ./src/angles
 import ./src/numbers
 import ./src/position
+import ./src/sphere
 
 // An exact angle, in whole billionths of a degree. One of those is 0.11 mm on the Earth.
 pub type Degrees = angles.Degrees
@@ -20,6 +21,9 @@ pub type Longitude = angles.Longitude
 
 // A place on a sphere. Every spelling of the same place compares equal.
 pub type Position = position.Position
+
+// A sphere of some radius, which turns angles into distances.
+pub type Sphere = sphere.Sphere
 
 // The failure for a float that can't be used.
 pub type BadNumber = numbers.BadNumber

@@ -1,11 +1,13 @@
 // Checks on the floats that callers pass in.
 
-pub type BadNumber = not_finite
+pub type BadNumber = not_finite | radius_not_positive | overflow
 
 pub BadNumber is Shown {
   fn text(self) -> Text {
     match self {
       :not_finite => "a number is infinite or NaN"
+      :radius_not_positive => "a radius has to be above zero"
+      :overflow => "a result is too large for a float"
     }
   }
 }
