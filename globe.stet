@@ -6,8 +6,10 @@ pub module
 must only panic explicitly
 
 import ./src/angles
+import ./src/displacement
 import ./src/numbers
 import ./src/position
+import ./src/route
 import ./src/sphere
 
 // An exact angle, in whole billionths of a degree. One of those is 0.11 mm on the Earth.
@@ -22,8 +24,21 @@ pub type Longitude = angles.Longitude
 // A place on a sphere. Every spelling of the same place compares equal.
 pub type Position = position.Position
 
+// Degrees clockwise from north, from 0 up to 360. At a pole, it's measured as if one had walked
+// there along the prime meridian.
+pub type Heading = displacement.Heading
+
+// A finite length that isn't negative, in the same unit as the sphere's radius.
+pub type Distance = displacement.Distance
+
+// A heading and a distance.
+pub type Displacement = displacement.Displacement
+
 // A sphere of some radius, which turns angles into distances.
 pub type Sphere = sphere.Sphere
+
+// The failure for two points that are exactly opposite.
+pub type NoSingleRoute = route.NoSingleRoute
 
 // The failure for a float that can't be used.
 pub type BadNumber = numbers.BadNumber

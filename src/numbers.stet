@@ -15,3 +15,9 @@ pub BadNumber is Shown {
 internal fn check_finite(number: F64) {
   if not number.is_finite() { fail BadNumber.not_finite }
 }
+
+// Returns a number that was computed from finite ones, or fails if it overflowed.
+internal fn checked(number: F64) -> F64 {
+  if not number.is_finite() { fail BadNumber.overflow }
+  number
+}

@@ -1,9 +1,11 @@
 // Everything that depends on a radius.
 
 import math { tau }
+import ./displacement { Displacement }
 import ./great_circle
-import ./numbers { BadNumber, check_finite }
+import ./numbers { BadNumber, check_finite, checked }
 import ./position { Position }
+import ./route { NoSingleRoute }
 
 // Distances are in the same unit as the radius.
 pub type Sphere { pub readonly radius: F64 }
@@ -14,7 +16,7 @@ pub Sphere is Equal
 pub fn Sphere.new(radius: F64) -> Sphere fails BadNumber {
   check_finite(radius)
   if radius <= 0.0 { fail :radius_not_positive }
-  if not (radius * tau).is_finite() { fail :overflow }
+  _ = checked(radius * tau)
   Sphere { radius }
 }
 
@@ -27,5 +29,24 @@ pub fn Sphere.circumference(self) -> F64 { @radius * tau }
 pub fn Sphere.distance(self, a: Position, b: Position) -> F64 {
   @length_of(great_circle.arc_between(a, b))
 }
+
+// Returns `end` minus `start`, which is the displacement that leads from `start` to `end` by the
+// shortest way. From a place to itself, that's a distance of 0 on heading 0.
+pub fn Sphere.subtract(self, end: Position, start: Position) -> Displacement fails NoSingleRoute {
+  claim fails == start.is_opposite(end)
+
+  if end == start.opposite() { fail NoSingleRoute { start, end } }
+  Displacement(great_circle.heading_between(start, end), @distance(start, end)) catch _ {
+    panic("a distance is less than the circumference, which is finite")
+  }
+}
+
+// Returns where one ends up by setting out on the displacement's heading and never turning. It may
+// go around many times, and only fails if the number of degrees doesn't fit in a float.
+pub fn Sphere.add(self, start: Position, displacement: Displacement) -> Position fails BadNumber {
+  great_circle.destination(start, displacement.heading, @arc_of(displacement.distance))
+}
+
+fn Sphere.arc_of(self, distance: F64) -> F64 { checked((distance / @radius).to_degrees()) }
 
 fn Sphere.length_of(self, arc: F64) -> F64 { arc.to_radians() * @radius }

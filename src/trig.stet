@@ -15,6 +15,14 @@ internal fn sin_cos_of_half(angle: Degrees) -> SinCos {
   of_ratio(angle.units, 2 * right_angle.units)
 }
 
+internal fn sin_cos_of_float(degrees: F64) -> SinCos {
+  // Wrapping a small negative angle up to nearly 360 would lose its digits.
+  in_turn = degrees.abs().floor_mod(360.0)
+  right_angles = (in_turn / 90.0).round().to_int(0, 4) else panic("an angle is finite")
+  found = after_right_angles(right_angles, (in_turn - F64(right_angles) * 90.0).to_radians())
+  if degrees < 0.0 { SinCos { ..found, sin: -found.sin } } else { found }
+}
+
 fn of_ratio(units: Int, units_in_right_angle: Int) -> SinCos {
   require 0 < units_in_right_angle <= 2 * right_angle.units
 

@@ -18,3 +18,6 @@ pub fn any_angle(edit rng: Rng) -> Degrees {
 }
 
 pub fn any_place(edit rng: Rng) -> Position { Position(any_angle(edit rng), any_angle(edit rng)) }
+
+// Returns how far apart two headings are, from 0 to 180.
+pub fn angle_between(a: F64, b: F64) -> F64 { ((a - b + 180.0).floor_mod(360.0) - 180.0).abs() }

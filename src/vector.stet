@@ -1,0 +1,35 @@
+// Directions in space, where nothing is special about the poles or the date line.
+
+import ./angles { Degrees }
+import ./position { Position }
+import ./trig { SinCos, atan2, sin_cos }
+
+// x points at latitude and longitude 0, y at 90° east, and z at the north pole.
+internal data Vector { x: F64, y: F64, z: F64 }
+
+// Returns the place that the vector points at from the center.
+internal fn Vector.to_position(self) -> Position {
+  Position.from_floats(atan2(@z, @x.hypot(@y)), atan2(@y, @x)) catch _ {
+    panic("a vector's parts are finite")
+  }
+}
+
+// A vector as it's seen by someone who stands on the surface.
+internal data Local { east: F64, north: F64, up: F64 }
+
+// The axes of someone who stands on the surface. At a pole, they're those of someone who walked
+// there along the given meridian.
+internal type Frame { latitude: SinCos, longitude: SinCos }
+
+internal fn Frame.new(latitude: Degrees, longitude: Degrees) -> Frame {
+  Frame { latitude: sin_cos(latitude), longitude: sin_cos(longitude) }
+}
+
+internal fn Frame.to_vector(self, local: Local) -> Vector {
+  from_axis = local.up * @latitude.cos - local.north * @latitude.sin
+  Vector {
+    x: from_axis * @longitude.cos - local.east * @longitude.sin,
+    y: from_axis * @longitude.sin + local.east * @longitude.cos,
+    z: local.up * @latitude.sin + local.north * @latitude.cos,
+  }
+}
