@@ -34,6 +34,9 @@ pub type Distance = displacement.Distance
 // A heading and a distance.
 pub type Displacement = displacement.Displacement
 
+// A way from one place to another along a great circle.
+pub type Route = route.Route
+
 // A sphere of some radius, which turns angles into distances.
 pub type Sphere = sphere.Sphere
 

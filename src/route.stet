@@ -1,5 +1,8 @@
 // Routes along great circles.
 
+import ./displacement { Heading }
+import ./great_circle
+import ./numbers { BadNumber, check_finite, checked }
 import ./position { Position }
 
 // Every great circle through a point also goes through its opposite, and all are equally short.
@@ -9,4 +12,48 @@ pub NoSingleRoute is Shown {
   fn text(self) -> Text {
     "{@start} and {@end} are opposite, so no single route joins them"
   }
+}
+
+// A way from one place to another that never turns. It's the same on a sphere of any radius.
+pub type Route {
+  pub readonly start: Position,
+  pub readonly end: Position,
+  pub readonly start_heading: Heading,
+  internal readonly arc: F64,
+}
+
+pub Route is Equal
+
+// Returns the shortest route. From a place to itself, it has no length, and heading 0.
+pub fn Route.new(start: Position, end: Position) -> Route fails NoSingleRoute {
+  claim fails == start.is_opposite(end)
+  claim if succeeds { result.start == start and result.end == end }
+
+  if end == start.opposite() { fail NoSingleRoute { start, end } }
+  Route {
+    start,
+    end,
+    start_heading: great_circle.heading_between(start, end),
+    arc: great_circle.arc_between(start, end),
+  }
+}
+
+internal fn Route.setting_out(start: Position, heading: Heading, arc: F64) -> Route {
+  Route { start, end: great_circle.destination(start, heading, arc), start_heading: heading, arc }
+}
+
+// Interpolates at a steady speed, from the start at 0 to the end at 1. Other fractions carry on
+// around the same circle.
+pub fn Route.at(self, fraction: F64) -> Position fails BadNumber {
+  claim if fraction == 0.0 { succeeds and result == @start }
+  claim if fraction == 1.0 { succeeds and result == @end }
+
+  if fraction == 0.0 { return @start }
+  if fraction == 1.0 { return @end }
+  great_circle.destination(@start, @start_heading, @arc_to(fraction))
+}
+
+fn Route.arc_to(self, fraction: F64) -> F64 {
+  check_finite(fraction)
+  checked(@arc * fraction)
 }

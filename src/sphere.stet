@@ -5,7 +5,7 @@ import ./displacement { Displacement }
 import ./great_circle
 import ./numbers { BadNumber, check_finite, checked }
 import ./position { Position }
-import ./route { NoSingleRoute }
+import ./route { NoSingleRoute, Route }
 
 // Distances are in the same unit as the radius.
 pub type Sphere { pub readonly radius: F64 }
@@ -35,8 +35,8 @@ pub fn Sphere.distance(self, a: Position, b: Position) -> F64 {
 pub fn Sphere.subtract(self, end: Position, start: Position) -> Displacement fails NoSingleRoute {
   claim fails == start.is_opposite(end)
 
-  if end == start.opposite() { fail NoSingleRoute { start, end } }
-  Displacement(great_circle.heading_between(start, end), @distance(start, end)) catch _ {
+  route = Route(start, end)
+  Displacement(route.start_heading, @length_of(route.arc)) catch _ {
     panic("a distance is less than the circumference, which is finite")
   }
 }
@@ -44,7 +44,13 @@ pub fn Sphere.subtract(self, end: Position, start: Position) -> Displacement fai
 // Returns where one ends up by setting out on the displacement's heading and never turning. It may
 // go around many times, and only fails if the number of degrees doesn't fit in a float.
 pub fn Sphere.add(self, start: Position, displacement: Displacement) -> Position fails BadNumber {
-  great_circle.destination(start, displacement.heading, @arc_of(displacement.distance))
+  @route(start, displacement).end
+}
+
+// Returns the route that `add` follows. Since the heading is given, it can lead to the opposite
+// point, or go the long way around.
+pub fn Sphere.route(self, start: Position, displacement: Displacement) -> Route fails BadNumber {
+  Route.setting_out(start, displacement.heading, @arc_of(displacement.distance))
 }
 
 fn Sphere.arc_of(self, distance: F64) -> F64 { checked((distance / @radius).to_degrees()) }
