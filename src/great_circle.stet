@@ -54,3 +54,19 @@ internal fn destination(start: Position, heading: Heading, arc: F64) -> Position
   found = Frame(start.latitude, 0).to_vector(local).to_position()
   Position(found.latitude, start.longitude + found.longitude)
 }
+
+// Returns the heading at the end of that same journey. It's measured at `end` as that was rounded,
+// since close to a pole the rounding can swing north through any angle.
+internal fn heading_on_arrival(
+  start: Position,
+  heading: Heading,
+  arc: F64,
+  end: Position,
+) -> Heading {
+  if arc == 0.0 { return heading }
+  along = sin_cos_of_float(arc)
+  course = sin_cos_of_float(heading)
+  forward = Local { east: along.cos * course.sin, north: along.cos * course.cos, up: -along.sin }
+  direction = Frame(start.latitude, 0).to_vector(forward)
+  Frame(end.latitude, end.longitude - start.longitude).heading_of(direction)
+}

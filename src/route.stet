@@ -1,6 +1,6 @@
 // Routes along great circles.
 
-import ./displacement { Heading }
+import ./displacement { Heading, to_heading }
 import ./great_circle
 import ./numbers { BadNumber, check_finite, checked }
 import ./position { Position }
@@ -51,6 +51,19 @@ pub fn Route.at(self, fraction: F64) -> Position fails BadNumber {
   if fraction == 0.0 { return @start }
   if fraction == 1.0 { return @end }
   great_circle.destination(@start, @start_heading, @arc_to(fraction))
+}
+
+// Returns the way that the route is heading at a fraction of its length.
+pub fn Route.heading_at(self, fraction: F64) -> Heading fails BadNumber {
+  great_circle.heading_on_arrival(@start, @start_heading, @arc_to(fraction), @at(fraction))
+}
+
+// Returns what a heading at the start becomes when it's carried along the route without being
+// turned, so that it keeps its angle to the route. This is parallel transport.
+pub fn Route.carry(self, heading: F64, fraction: F64 = 1.0) -> Heading fails BadNumber {
+  check_finite(heading)
+  turn = @heading_at(fraction) - @start_heading
+  to_heading(to_heading(heading) + turn)
 }
 
 fn Route.arc_to(self, fraction: F64) -> F64 {

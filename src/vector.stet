@@ -1,6 +1,7 @@
 // Directions in space, where nothing is special about the poles or the date line.
 
 import ./angles { Degrees }
+import ./displacement { Heading, to_heading }
 import ./position { Position }
 import ./trig { SinCos, atan2, sin_cos }
 
@@ -32,4 +33,12 @@ internal fn Frame.to_vector(self, local: Local) -> Vector {
     y: from_axis * @longitude.sin + local.east * @longitude.cos,
     z: local.up * @latitude.sin + local.north * @latitude.cos,
   }
+}
+
+// Returns the heading of the part of a vector that lies along the surface.
+internal fn Frame.heading_of(self, vector: Vector) -> Heading {
+  from_axis = vector.x * @longitude.cos + vector.y * @longitude.sin
+  east = vector.y * @longitude.cos - vector.x * @longitude.sin
+  north = vector.z * @latitude.cos - from_axis * @latitude.sin
+  to_heading(atan2(east, north))
 }
