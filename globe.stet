@@ -6,6 +6,7 @@ pub module
 must only panic explicitly
 
 import ./src/angles
+import ./src/average as averaging
 import ./src/displacement
 import ./src/numbers
 import ./src/position
@@ -43,5 +44,13 @@ pub type Sphere = sphere.Sphere
 // The failure for two points that are exactly opposite.
 pub type NoSingleRoute = route.NoSingleRoute
 
+// The failure for an average that doesn't exist.
+pub type NoAverage = averaging.NoAverage
+
 // The failure for a float that can't be used.
 pub type BadNumber = numbers.BadNumber
+
+// Returns the point of the surface that's above the positions' center of mass.
+pub fn average(positions: [Position]) -> Position fails NoAverage {
+  averaging.of_positions(positions)
+}
