@@ -1,6 +1,9 @@
 // A heading and a distance.
 
-import ./numbers { BadNumber, check_finite }
+import math { ExactSum }
+import ./average { NoAverage }
+import ./numbers { BadNumber, check_finite, checked }
+import ./trig { atan2, sin_cos_of_float }
 
 pub type Heading = F64 where 0.0 <= it < 360.0
 pub type Distance = F64 where 0.0 <= it <= F64.max_value()
@@ -29,4 +32,59 @@ pub fn Displacement.new(heading: F64, distance: F64) -> Displacement fails BadNu
     heading: if distance < 0.0 { to_heading(forward + 180.0) } else { forward },
     distance: length,
   }
+}
+
+// The rest of these treat displacements as arrows from one place, such as a wind and an airspeed.
+// On a sphere, following a sum isn't the same as following its parts one after the other.
+
+pub fn Displacement.plus(self, other: Displacement) -> Displacement fails BadNumber {
+  from_parts(@east() + other.east(), @north() + other.north())
+}
+
+pub fn Displacement.minus(self, other: Displacement) -> Displacement fails BadNumber {
+  from_parts(@east() - other.east(), @north() - other.north())
+}
+
+// A negative factor reverses the heading.
+pub fn Displacement.scaled(self, factor: F64) -> Displacement fails BadNumber {
+  check_finite(factor)
+  Displacement(@heading, checked(@distance * factor))
+}
+
+// Moves the arrow's tip in a straight line, from this one's at 0 to the other's at 1.
+pub fn Displacement.interpolate(self, other: Displacement, fraction: F64) -> Displacement
+    fails BadNumber {
+  check_finite(fraction)
+  if fraction == 0.0 { return self }
+  if fraction == 1.0 { return other }
+  from_parts(
+    @east() * (1.0 - fraction) + other.east() * fraction,
+    @north() * (1.0 - fraction) + other.north() * fraction,
+  )
+}
+
+pub fn Displacement.average(displacements: [Displacement]) -> Displacement
+    fails NoAverage | BadNumber {
+  if displacements.is_empty() { fail NoAverage.empty }
+
+  // Each is divided first, since their plain sum could overflow.
+  count = F64(displacements.size)
+  var east = ExactSum(), north = ExactSum()
+  for displacement in displacements {
+    east.add(displacement.east() / count)
+    north.add(displacement.north() / count)
+  }
+
+  from_parts(east.value(), north.value())
+}
+
+// Returns how much of the arrow points east, which is negative if it points west.
+pub fn Displacement.east(self) -> F64 { @distance * sin_cos_of_float(@heading).sin }
+
+// Returns how much of the arrow points north, which is negative if it points south.
+pub fn Displacement.north(self) -> F64 { @distance * sin_cos_of_float(@heading).cos }
+
+fn from_parts(east: F64, north: F64) -> Displacement {
+  distance = checked(east.hypot(north))
+  Displacement(if distance == 0.0 { 0.0 } else { atan2(east, north) }, distance)
 }
