@@ -7,11 +7,13 @@ must only panic explicitly
 
 import ./src/angles
 import ./src/average as averaging
+import ./src/bounding_box
 import ./src/displacement
 import ./src/numbers
 import ./src/position
 import ./src/route
 import ./src/sphere
+import ./src/span
 
 // An exact angle, in whole billionths of a degree. One of those is 0.11 mm on the Earth.
 pub type Degrees = angles.Degrees
@@ -41,11 +43,20 @@ pub type Route = route.Route
 // A sphere of some radius, which turns angles into distances.
 pub type Sphere = sphere.Sphere
 
+// The places between two parallels and two meridians. It may cross the date line or hold a pole.
+pub type BoundingBox = bounding_box.BoundingBox
+
+// How many degrees of longitude a box covers, from 0 to 360.
+pub type Width = span.Width
+
 // The failure for two points that are exactly opposite.
 pub type NoSingleRoute = route.NoSingleRoute
 
 // The failure for an average that doesn't exist.
 pub type NoAverage = averaging.NoAverage
+
+// The failure for a box that's upside down, or has an edge beyond a pole.
+pub type BadLatitudes = bounding_box.BadLatitudes
 
 // The failure for a float that can't be used.
 pub type BadNumber = numbers.BadNumber

@@ -6,7 +6,10 @@ pub type Degrees = Decimal(9)
 pub type Latitude = Degrees where -90 <= it <= 90
 pub type Longitude = Degrees where -180 <= it < 180
 
-const full_turn: Degrees = 360
+internal const full_turn: Degrees = 360
+
+// The least angle that there is.
+internal const step: Degrees = 0.000_000_001
 
 // Whether an angle, given in billionths of a degree, is a whole number of turns.
 internal spec fn is_whole_turns(units: Int) -> Bool { units % 360_000_000_000 == 0 }
@@ -27,3 +30,5 @@ internal fn from_float(degrees: F64) -> Degrees {
     else Degrees.from_float(degrees.floor_mod(360.0), :half_even)
     else panic("an angle of less than a turn fits")
 }
+
+internal fn show(angle: Degrees) -> Text { angle.text().without_trailing_zeros() }

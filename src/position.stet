@@ -10,9 +10,7 @@ pub type Position { pub readonly latitude: Latitude, pub readonly longitude: Lon
 pub Position is Equal
 
 pub Position is Shown {
-  fn text(self) -> Text {
-    "({@latitude.text().without_trailing_zeros()}, {@longitude.text().without_trailing_zeros()})"
-  }
+  fn text(self) -> Text { "({angles.show(@latitude)}, {angles.show(@longitude)})" }
 }
 
 // Accepts any angles. A longitude wraps around, and a latitude carries on over the pole.

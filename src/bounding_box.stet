@@ -1,0 +1,130 @@
+// Boxes whose edges are parallels and meridians.
+
+import ./angles { Degrees, Latitude, Longitude, show, step }
+import ./position { Position }
+import ./span { Span, Width }
+
+// The places from `south` to `north`, and from `west` eastward to `east`, including the edges. A
+// box that reaches a pole holds it, whatever its longitudes are. Boxes with the same places are
+// equal.
+pub type BoundingBox {
+  pub readonly south: Latitude,
+  pub readonly west: Longitude,
+  pub readonly north: Latitude,
+  pub readonly east: Degrees,
+}
+  claim @south <= @north
+  claim Span.between(@west, @east).west == @west and Span.between(@west, @east).east() == @east
+  claim if @south == 90 or @north == -90 { @west == 0 and @east == 0 }
+
+pub BoundingBox is Equal
+
+pub BoundingBox is Shown {
+  fn text(self) -> Text {
+    "latitudes {show(@south)} to {show(@north)}, longitudes {show(@west)} to {show(@east)}"
+  }
+}
+
+pub data BadLatitudes { south: Degrees, north: Degrees }
+
+pub BadLatitudes is Shown {
+  fn text(self) -> Text {
+    "a box needs -90 <= south <= north <= 90, but got {show(@south)} and {show(@north)}"
+  }
+}
+
+// The box goes east from `west`, so 170 to -170 and 170 to 190 both cross the date line. It goes
+// all the way around if `east` is 360 or more above `west`.
+pub fn BoundingBox.new(south: Degrees, west: Degrees, north: Degrees, east: Degrees) -> BoundingBox
+    fails BadLatitudes {
+  claim succeeds == (-90 <= south <= north <= 90)
+  claim if succeeds and -180 <= west <= 180 and -180 <= east <= 180 {
+    every place: Position {
+      result.contains(place) == is_within(place, south, west, north, east)
+    }
+  }
+
+  if not (-90 <= south <= north <= 90) { fail BadLatitudes { south, north } }
+  from_span(south, north, Span.between(west, east))
+}
+
+// Returns the box that holds just this place.
+pub fn BoundingBox.at(place: Position) -> BoundingBox {
+  claim every other: Position { result.contains(other) == (other == place) }
+
+  from_span(place.latitude, place.latitude, Span(place.longitude, 0))
+}
+
+pub fn BoundingBox.whole_sphere() -> BoundingBox {
+  claim every place: Position { result.contains(place) }
+
+  from_span(-90, 90, Span.full())
+}
+
+fn from_span(south: Latitude, north: Latitude, longitudes: Span) -> BoundingBox {
+  proved require south <= north
+
+  if south == 90 or north == -90 { return BoundingBox { south, west: 0, north, east: 0 } }
+  BoundingBox { south, west: longitudes.west, north, east: longitudes.east() }
+}
+
+fn BoundingBox.longitudes(self) -> Span { Span.between(@west, @east) }
+
+// Whether the box is a pole and nothing else, so that its longitudes mean nothing.
+fn BoundingBox.is_only_a_pole(self) -> Bool { @south == 90 or @north == -90 }
+
+// Returns how many degrees of longitude the box covers.
+pub fn BoundingBox.width(self) -> Width {
+  claim result == if @crosses_date_line() { @east - @west + 360 } else { @east - @west }
+
+  @longitudes().width
+}
+
+// Whether `east` is less than `west`. A box that goes all the way around runs from -180 to 180, so
+// it doesn't count.
+pub fn BoundingBox.crosses_date_line(self) -> Bool { @east < @west }
+
+pub fn BoundingBox.contains(self, place: Position) -> Bool {
+  claim result == is_within(place, @south, @west, @north, @east)
+
+  @south <= place.latitude <= @north
+    and (place.is_pole() or @longitudes().contains(place.longitude))
+}
+
+// Whether every place in the other box is in this one.
+pub fn BoundingBox.covers(self, other: BoundingBox) -> Bool {
+  claim result == every place: Position {
+    if other.contains(place) { @contains(place) }
+  }
+
+  // If any place sticks out, one of these does.
+  spec off_pole = if other.south == -90 { other.south + step } else { other.south }
+  prove other.contains(Position(other.south, other.west))
+  prove other.contains(Position(other.north, other.west))
+  prove other.is_only_a_pole() or other.contains(Position(off_pole, other.west))
+  prove other.is_only_a_pole()
+    or @longitudes().is_full()
+    or not @contains(Position(off_pole, @east + step))
+
+  @south <= other.south
+    and other.north <= @north
+    and (other.is_only_a_pole() or @longitudes().covers(other.longitudes()))
+}
+
+// What four edges mean, for longitudes from -180 to 180.
+pub spec fn is_within(
+  place: Position,
+  south: Degrees,
+  west: Degrees,
+  north: Degrees,
+  east: Degrees,
+) -> Bool {
+  longitude = place.longitude
+  is_between = if west <= east {
+    west <= longitude <= east or (longitude == -180 and east == 180)
+  } else {
+    longitude >= west or longitude <= east
+  }
+
+  south <= place.latitude <= north and (place.is_pole() or is_between)
+}

@@ -1,0 +1,48 @@
+// Ranges of longitude, which may wrap around.
+
+import ./angles { Degrees, Longitude, full_turn, step, wrap }
+
+pub type Width = Degrees where 0 <= it <= 360
+
+// The longitudes from `west` eastward for `width`, including both ends. Each set of longitudes has
+// just one Span, so one that leaves none out is always the one from -180 to 180.
+internal type Span { internal readonly west: Longitude, internal readonly width: Width }
+  claim @width < full_turn - step or (@west == -180 and @width == full_turn)
+
+internal fn Span.new(west: Longitude, width: Degrees) -> Span {
+  require width >= 0
+
+  if width >= full_turn - step { Span.full() } else { Span { west, width } }
+}
+
+internal fn Span.full() -> Span { Span { west: -180, width: full_turn } }
+
+// Goes east from one edge to the other, and all the way around if `east` is a turn or more ahead.
+internal fn Span.between(west: Degrees, east: Degrees) -> Span {
+  if i128(east.units) - i128(west.units) >= full_turn.units { return Span.full() }
+  Span(wrap(west), eastward(wrap(west), wrap(east)))
+}
+
+// A span that ends at the date line ends at 180, so that it doesn't seem to cross it.
+internal fn Span.east(self) -> Degrees {
+  east = @west + @width
+  if east > 180 { east - full_turn } else { east }
+}
+
+internal fn Span.is_full(self) -> Bool { @width == full_turn }
+
+internal fn Span.contains(self, longitude: Longitude) -> Bool {
+  eastward(@west, longitude) <= @width
+}
+
+internal fn Span.covers(self, other: Span) -> Bool {
+  @is_full() or @width_to_cover(other) <= @width
+}
+
+// Returns how far east one has to go from this span's west edge to have seen all of the other.
+fn Span.width_to_cover(self, other: Span) -> Degrees { eastward(@west, other.west) + other.width }
+
+// Returns how far east one has to go from one longitude to reach another.
+internal fn eastward(start: Longitude, end: Longitude) -> Width {
+  if end >= start { end - start } else { end - start + full_turn }
+}
