@@ -1,6 +1,6 @@
 // Laws about several calls. This file is only here for its proofs, and users can't import it.
 
-import ./globe { Degrees, Position }
+import ./globe { BoundingBox, Degrees, Position }
 
 // Whatever angles name a place, they give that place's one value.
 pub proof fn every_spelling_is_equal(place: Position, latitude: Degrees, longitude: Degrees) {
@@ -12,4 +12,16 @@ pub proof fn coordinates_in_range_are_kept(latitude: Degrees, longitude: Degrees
 
   claim Position(latitude, longitude).latitude == latitude
   claim Position(latitude, longitude).longitude == longitude
+}
+
+pub proof fn boxes_with_the_same_places_are_equal(a: BoundingBox, b: BoundingBox) {
+  claim (a == b) == (a.covers(b) and b.covers(a))
+}
+
+pub proof fn joining_loses_no_place(a: BoundingBox, b: BoundingBox, place: Position) {
+  claim if a.contains(place) or b.contains(place) { a.join(b).contains(place) }
+}
+
+pub proof fn joining_ignores_the_order(a: BoundingBox, b: BoundingBox) {
+  claim a.join(b) == b.join(a)
 }

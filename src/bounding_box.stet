@@ -111,6 +111,25 @@ pub fn BoundingBox.covers(self, other: BoundingBox) -> Bool {
     and (other.is_only_a_pole() or @longitudes().covers(other.longitudes()))
 }
 
+// Returns the smallest box that covers both, going the narrower way around.
+pub fn BoundingBox.join(self, other: BoundingBox) -> BoundingBox {
+  claim result.covers(self) and result.covers(other)
+  claim result.south == min(@south, other.south) and result.north == max(@north, other.north)
+  claim every rival: BoundingBox {
+    if rival.covers(self) and rival.covers(other) { result.width() <= rival.width() }
+  }
+
+  longitudes = if @is_only_a_pole() {
+    other.longitudes()
+  } else if other.is_only_a_pole() {
+    @longitudes()
+  } else {
+    @longitudes().join(other.longitudes())
+  }
+
+  from_span(min(@south, other.south), max(@north, other.north), longitudes)
+}
+
 // What four edges mean, for longitudes from -180 to 180.
 pub spec fn is_within(
   place: Position,

@@ -39,6 +39,18 @@ internal fn Span.covers(self, other: Span) -> Bool {
   @is_full() or @width_to_cover(other) <= @width
 }
 
+// Returns the narrowest span that covers both, which has to start where one of them does. Of two
+// that are equally narrow, it's the one whose west edge is less.
+internal fn Span.join(self, other: Span) -> Span {
+  from_self = Span(@west, max(@width, @width_to_cover(other)))
+  from_other = Span(other.west, max(other.width, other.width_to_cover(self)))
+  if (from_self.width, from_self.west) <= (from_other.width, from_other.west) {
+    from_self
+  } else {
+    from_other
+  }
+}
+
 // Returns how far east one has to go from this span's west edge to have seen all of the other.
 fn Span.width_to_cover(self, other: Span) -> Degrees { eastward(@west, other.west) + other.width }
 
