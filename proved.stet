@@ -25,3 +25,14 @@ pub proof fn joining_loses_no_place(a: BoundingBox, b: BoundingBox, place: Posit
 pub proof fn joining_ignores_the_order(a: BoundingBox, b: BoundingBox) {
   claim a.join(b) == b.join(a)
 }
+
+pub proof fn intersecting_ignores_the_order(a: BoundingBox, b: BoundingBox) {
+  claim a.intersect(b) == b.intersect(a)
+}
+
+// So someone who visits each piece of an intersection sees no place twice, apart from a pole.
+pub proof fn pieces_only_share_poles(a: BoundingBox, b: BoundingBox, place: Position) {
+  require not place.is_pole()
+
+  claim a.intersect(b).count(piece => piece.contains(place)) <= 1
+}

@@ -130,6 +130,30 @@ pub fn BoundingBox.join(self, other: BoundingBox) -> BoundingBox {
   from_span(min(@south, other.south), max(@north, other.north), longitudes)
 }
 
+// Returns the places that are in both, as no box, one or two. There are two if the boxes meet at
+// both ends, or only at both poles.
+pub fn BoundingBox.intersect(self, other: BoundingBox) -> List<BoundingBox> {
+  claim result.size <= 2
+  claim every place: Position {
+    result.any(piece => piece.contains(place)) == (@contains(place) and other.contains(place))
+  }
+
+  south = max(@south, other.south)
+  north = min(@north, other.north)
+  if south > north { return [] }
+
+  spans = @longitudes().intersect(other.longitudes())
+  if south < 90 and north > -90 and not spans.is_empty() {
+    return spans.map(span => from_span(south, north, span))
+  }
+
+  // Boxes need no longitude in common to share a pole.
+  var poles = List<BoundingBox>()
+  if south == -90 { poles.push(BoundingBox.at(Position.south_pole())) }
+  if north == 90 { poles.push(BoundingBox.at(Position.north_pole())) }
+  poles
+}
+
 // What four edges mean, for longitudes from -180 to 180.
 pub spec fn is_within(
   place: Position,

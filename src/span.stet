@@ -51,6 +51,27 @@ internal fn Span.join(self, other: Span) -> Span {
   }
 }
 
+// Returns the longitudes that are in both, in order of their west edges. Spans that meet at both
+// ends have two pieces in common.
+internal fn Span.intersect(self, other: Span) -> List<Span> {
+  if @is_full() { return [other] }
+  if other.is_full() { return [self] }
+  if @west == other.west { return [Span(@west, min(@width, other.width))] }
+
+  (first, second) = if @west < other.west { (self, other) } else { (other, self) }
+  var pieces = List<Span>()
+  if second.contains(first.west) { pieces.push(first.until_end_of(second)) }
+  if first.contains(second.west) { pieces.push(second.until_end_of(first)) }
+  pieces
+}
+
+// Returns this span up to where it first leaves the other, in which it starts.
+fn Span.until_end_of(self, other: Span) -> Span {
+  require other.contains(@west)
+
+  Span(@west, min(@width, other.width - eastward(other.west, @west)))
+}
+
 // Returns how far east one has to go from this span's west edge to have seen all of the other.
 fn Span.width_to_cover(self, other: Span) -> Degrees { eastward(@west, other.west) + other.width }
 

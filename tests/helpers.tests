@@ -1,4 +1,4 @@
-import globe { Degrees, Position, Sphere }
+import globe { BoundingBox, Degrees, Position, Sphere }
 import math { pi }
 import random { Rng }
 
@@ -21,3 +21,6 @@ pub fn any_place(edit rng: Rng) -> Position { Position(any_angle(edit rng), any_
 
 // Returns how far apart two headings are, from 0 to 180.
 pub fn angle_between(a: F64, b: F64) -> F64 { ((a - b + 180.0).floor_mod(360.0) - 180.0).abs() }
+
+// Returns a box for a test in which only the longitudes matter.
+pub fn band(west: Degrees, east: Degrees) -> BoundingBox { BoundingBox(0, west, 10, east) }

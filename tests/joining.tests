@@ -1,6 +1,5 @@
-import globe { BoundingBox, Degrees, Position }
-
-fn band(west: Degrees, east: Degrees) -> BoundingBox { BoundingBox(0, west, 10, east) }
+import globe { BoundingBox, Position }
+import ./helpers { band }
 
 test "joining takes the narrower way around" {
   expect band(160, 170).join(band(-170, -160)) == band(160, -160)
