@@ -31,4 +31,12 @@ internal fn from_float(degrees: F64) -> Degrees {
     else panic("an angle of less than a turn fits")
 }
 
+// Returns the least exact angle that's above a float, which has to be from 0 up to 180.
+internal fn next_above(degrees: F64) -> Degrees {
+  claim 0 < result <= 180
+
+  if Degrees.from_float(degrees, :floor) is some(below) and 0 <= below < 180 { return below + step }
+  panic("the angle is from 0 up to 180")
+}
+
 internal fn show(angle: Degrees) -> Text { angle.text().without_trailing_zeros() }

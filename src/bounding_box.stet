@@ -1,6 +1,7 @@
 // Boxes whose edges are parallels and meridians.
 
 import ./angles { Degrees, Latitude, Longitude, show, step }
+import ./great_circle
 import ./position { Position }
 import ./span { Span, Width }
 
@@ -152,6 +153,30 @@ pub fn BoundingBox.intersect(self, other: BoundingBox) -> List<BoundingBox> {
   if south == -90 { poles.push(BoundingBox.at(Position.south_pole())) }
   if north == 90 { poles.push(BoundingBox.at(Position.north_pole())) }
   poles
+}
+
+// Returns the smallest box that holds every place within an arc of this one.
+internal fn BoundingBox.grown(self, arc: Degrees) -> BoundingBox {
+  require 0 < arc <= 180
+
+  claim result.covers(self)
+  claim result.south == max(@south - arc, -90) and result.north == min(@north + arc, 90)
+  claim result.is_ring_if_at_pole()
+
+  south = @south - arc
+  north = @north + arc
+  if south <= -90 or north >= 90 {
+    return from_span(max(south, -90), min(north, 90), Span.full())
+  }
+
+  // Meridians are closest together on the edge that's nearer to a pole.
+  margin = great_circle.longitude_reach(max(-@south, @north), arc)
+  from_span(south, north, @longitudes().widened(margin))
+}
+
+// Whether the box goes all the way around any pole that it reaches.
+pub spec fn BoundingBox.is_ring_if_at_pole(self) -> Bool {
+  if @south == -90 or @north == 90 { @width() == 360 } else { true }
 }
 
 // What four edges mean, for longitudes from -180 to 180.

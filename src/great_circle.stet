@@ -4,6 +4,7 @@
 // that it doesn't subtract floats that are nearly equal. The textbook forms lose most of their
 // digits between points that are close together or nearly opposite.
 
+import ./angles { Degrees, Latitude }
 import ./displacement { Heading, to_heading }
 import ./position { Position }
 import ./trig { atan2, sin_cos, sin_cos_of_float, sin_cos_of_half }
@@ -69,4 +70,14 @@ internal fn heading_on_arrival(
   forward = Local { east: along.cos * course.sin, north: along.cos * course.cos, up: -along.sin }
   direction = Frame(start.latitude, 0).to_vector(forward)
   Frame(end.latitude, end.longitude - start.longitude).heading_of(direction)
+}
+
+// Returns the most that the longitude can change within an arc of a place at this latitude, rounded
+// up. That's more than going due east would change it.
+internal fn longitude_reach(latitude: Latitude, arc: Degrees) -> Degrees {
+  proved require 0 <= latitude and 0 <= arc < 90 - latitude
+
+  // This is asin(sin(arc) / cos(latitude)), in a form that keeps its digits close to 90.
+  adjacent = (sin_cos(latitude + arc).cos * sin_cos(latitude - arc).cos).sqrt()
+  angles.next_above(atan2(sin_cos(arc).sin, adjacent))
 }

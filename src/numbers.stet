@@ -1,12 +1,13 @@
 // Checks on the floats that callers pass in.
 
-pub type BadNumber = not_finite | radius_not_positive | overflow
+pub type BadNumber = not_finite | radius_not_positive | negative_distance | overflow
 
 pub BadNumber is Shown {
   fn text(self) -> Text {
     match self {
       :not_finite => "a number is infinite or NaN"
       :radius_not_positive => "a radius has to be above zero"
+      :negative_distance => "a box can't grow by a negative distance"
       :overflow => "a result is too large for a float"
     }
   }

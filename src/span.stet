@@ -72,6 +72,12 @@ fn Span.until_end_of(self, other: Span) -> Span {
   Span(@west, min(@width, other.width - eastward(other.west, @west)))
 }
 
+internal fn Span.widened(self, margin: Degrees) -> Span {
+  require 0 <= margin <= 180
+
+  Span(wrap(@west - margin), @width + margin * 2)
+}
+
 // Returns how far east one has to go from this span's west edge to have seen all of the other.
 fn Span.width_to_cover(self, other: Span) -> Degrees { eastward(@west, other.west) + other.width }
 

@@ -1,11 +1,17 @@
 // Everything that depends on a radius.
 
 import math { tau }
+import ./angles
+import ./bounding_box { BoundingBox }
 import ./displacement { Displacement }
 import ./great_circle
 import ./numbers { BadNumber, check_finite, checked }
 import ./position { Position }
 import ./route { NoSingleRoute, Route }
+
+// An arc is stretched by this much before a box grows by it. It's some ten times the rounding error
+// of `distance`, so a place that measures as near enough is never left out.
+const rounding_allowance = 1.0 + 1e-14
 
 // Distances are in the same unit as the radius.
 pub type Sphere { pub readonly radius: F64 }
@@ -51,6 +57,24 @@ pub fn Sphere.add(self, start: Position, displacement: Displacement) -> Position
 // point, or go the long way around.
 pub fn Sphere.route(self, start: Position, displacement: Displacement) -> Route fails BadNumber {
   Route.setting_out(start, displacement.heading, @arc_of(displacement.distance))
+}
+
+// Returns the smallest box that holds every place within a distance of this one, with its edges
+// rounded outward. If that reaches a pole, it goes all the way around.
+pub fn Sphere.grow(self, box: BoundingBox, distance: F64) -> BoundingBox fails BadNumber {
+  claim succeeds == (distance.is_finite() and distance >= 0.0)
+  claim if succeeds { result.covers(box) }
+  claim if succeeds {
+    if distance == 0.0 { result == box } else { result.is_ring_if_at_pole() }
+  }
+
+  check_finite(distance)
+  if distance < 0.0 { fail :negative_distance }
+  if distance == 0.0 { return box }
+
+  arc = (distance / @radius).to_degrees() * rounding_allowance
+  if arc >= 180.0 { return BoundingBox.whole_sphere() }
+  box.grown(angles.next_above(arc))
 }
 
 fn Sphere.arc_of(self, distance: F64) -> F64 { checked((distance / @radius).to_degrees()) }

@@ -1,0 +1,73 @@
+import globe { BoundingBox, Displacement, Position, Sphere }
+import random
+import ./helpers { any_angle, any_place, degree_sphere }
+
+test "a box grows more in longitude away from the equator" {
+  // asin(sin(10) / cos(60)) is 20.3220370165, and every edge is rounded outward.
+  expect degree_sphere().grow(BoundingBox(-60, 0, 30, 10), 10.0)
+    == BoundingBox(-70.000000001, -20.322037019, 40.000000001, 30.322037019)
+}
+
+test "a box grows over the date line, and then all the way around" {
+  sphere = degree_sphere()
+  expect sphere.grow(BoundingBox.at(Position(0, 179)), 2.0).contains(Position(0, -179))
+  expect sphere.grow(BoundingBox(0, -170, 0, 170), 9.0).width() < 360
+  expect sphere.grow(BoundingBox(0, -170, 0, 170), 10.0).width() == 360
+}
+
+test "a box swallows a pole" {
+  sphere = degree_sphere()
+  expect sphere.grow(BoundingBox(80, 10, 85, 20), 6.0) == BoundingBox(73.999999999, -180, 90, 180)
+  expect sphere.grow(BoundingBox.at(Position.south_pole()), 1.0)
+    == BoundingBox(-90, -180, -88.999999999, 180)
+}
+
+test "growing by nothing changes nothing" (box: BoundingBox) {
+  expect Sphere.earth().grow(box, 0.0) == box
+}
+
+test "growing far enough covers the sphere" {
+  box = BoundingBox.at(Position.north_pole())
+  expect degree_sphere().grow(box, each(179.9999999999, 180.0, 1e9)) == BoundingBox.whole_sphere()
+  expect Sphere(1e-300).grow(box, 1e300) == BoundingBox.whole_sphere()
+}
+
+test "a distance to grow by has to be usable" {
+  box = BoundingBox(0, 0, 1, 1)
+  expect Sphere.earth().grow(box, -1.0) fails :negative_distance
+  expect Sphere.earth().grow(box, each(F64.nan(), F64.infinity())) fails :not_finite
+}
+
+test "a place that measures as near enough is inside" (seed: u32) {
+  var rng = random.new(seed)
+  earth = Sphere.earth()
+  for _ in 0..100 {
+    (inside, outside) = (any_place(edit rng), any_place(edit rng))
+    box = BoundingBox.at(inside).join(BoundingBox.at(any_place(edit rng)))
+    expect earth.grow(box, earth.distance(inside, outside)).contains(outside)
+    expect earth.grow(BoundingBox.at(inside), earth.distance(inside, outside)).contains(outside)
+  }
+}
+
+test "a circle fits in the box around its center, and touches both sides" (seed: u32) {
+  var rng = random.new(seed)
+  sphere = degree_sphere()
+  for _ in 0..100 {
+    center = any_place(edit rng)
+    if center.is_pole() { continue }
+    to_pole = F64(90 - center.latitude.abs())
+    radius = to_pole * if rng.below(2) == 0 { rng.float() } else { 1.0 - 0.1.powi(rng.below(16)) }
+    box = sphere.grow(BoundingBox.at(center), radius)
+    expect box.contains(sphere.add(center, Displacement(F64(any_angle(edit rng)), radius)))
+
+    // The circle is widest where a meridian touches it, and Napier's rules give the heading.
+    cosine = radius.to_radians().tan() / to_pole.to_radians().tan()
+    widest = (cosine.clamp(0.0, 1.0) * F64(center.latitude.units.sign())).acos().to_degrees()
+    for heading in [widest, -widest] {
+      rim = sphere.add(center, Displacement(heading, radius))
+      expect box.contains(rim)
+      edge = Position(rim.latitude, if heading == widest { box.east } else { box.west })
+      if box.width() < 360 { expect sphere.distance(rim, edge) < 1e-8 }
+    }
+  }
+}
