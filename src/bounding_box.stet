@@ -56,6 +56,20 @@ pub fn BoundingBox.at(place: Position) -> BoundingBox {
   from_span(place.latitude, place.latitude, Span(place.longitude, 0))
 }
 
+// Returns the smallest box that holds all the places, or none if there aren't any. Joining them one
+// at a time can give a wider box, since each join chooses a way around without seeing the rest.
+pub fn BoundingBox.around(places: [Position]) -> BoundingBox? {
+  claim (result is none) == places.is_empty()
+  claim if result is some(box) {
+    every place in places { box.contains(place) }
+  }
+
+  south = (try places.min_by(place => place.latitude)).latitude
+  north = (try places.max_by(place => place.latitude)).latitude
+  longitudes = places.filter(place => not place.is_pole()).map(place => place.longitude).sorted()
+  from_span(south, north, if longitudes.is_empty() { Span(0, 0) } else { Span.around(longitudes) })
+}
+
 pub fn BoundingBox.whole_sphere() -> BoundingBox {
   claim every place: Position { result.contains(place) }
 

@@ -23,6 +23,27 @@ internal fn Span.between(west: Degrees, east: Degrees) -> Span {
   Span(wrap(west), eastward(wrap(west), wrap(east)))
 }
 
+// Returns the narrowest span that holds some sorted longitudes, by leaving out the widest gap
+// between neighbors. Ties go as in `join`.
+internal fn Span.around(sorted: [Longitude]) -> Span {
+  proved require not sorted.is_empty() and sorted.is_sorted()
+
+  claim every longitude in sorted { result.contains(longitude) }
+
+  var west = sorted[0], width: Degrees = sorted[sorted.size - 1] - sorted[0]
+  for i in 1..sorted.size {
+    invariant width >= 0 and every longitude in sorted { eastward(west, longitude) <= width }
+
+    without_gap = full_turn - (sorted[i] - sorted[i - 1])
+    if without_gap < width {
+      west = sorted[i]
+      width = without_gap
+    }
+  }
+
+  Span(west, width)
+}
+
 // A span that ends at the date line ends at 180, so that it doesn't seem to cross it.
 internal fn Span.east(self) -> Degrees {
   east = @west + @width
