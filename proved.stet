@@ -14,6 +14,11 @@ pub proof fn coordinates_in_range_are_kept(latitude: Degrees, longitude: Degrees
   claim Position(latitude, longitude).longitude == longitude
 }
 
+// The other claims are worded with `is_pole`, so they'd share a mistake in it.
+pub proof fn there_are_two_poles(place: Position) {
+  claim place.is_pole() == (place == Position(90, 0) or place == Position(-90, 0))
+}
+
 pub proof fn boxes_with_the_same_places_are_equal(a: BoundingBox, b: BoundingBox) {
   claim (a == b) == (a.covers(b) and b.covers(a))
 }
