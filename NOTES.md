@@ -20,3 +20,22 @@
 5. Joining two boxes loses no place of either, and takes the narrower way around.
 6. The intersection of two boxes holds exactly the places that are in both.
 7. A grown box misses no place that's within the distance, even over a pole.
+
+## Other rules
+- The date line's longitude is -180, and a pole's is 0. Only a box's east edge can be 180.
+- A heading at a pole is measured as if one had walked there along the prime meridian. So from the
+  north pole, heading h leads down longitude 180 - h, and from the south pole up longitude h.
+- A float becomes a coordinate by rounding the digits that it prints as, with ties going to even.
+- A place minus itself is distance 0 on heading 0, as is a sum of displacements that's exactly 0.
+- A displacement with a negative distance goes the opposite way. A box can't grow by one.
+- A radius is any float above 0 whose circumference fits in a float.
+- Positions count as balanced if their center of mass is within 1e-13 radii of the center, since
+  rounding would then decide the answer.
+- A box goes all the way around if `east` is given as 360 or more above `west`, or if it leaves no
+  longitude out. It then runs from -180 to 180. A box from 180 to -180 is just the date line.
+- A box that reaches a pole holds it, whatever its longitudes. A pole by itself adds no longitudes
+  to a join.
+- Of two equally narrow boxes, `join` and `around` take the one whose west edge is less.
+- An intersection's pieces are in order of their west edges, and the south pole is before the north.
+- A box grows by the distance rounded up to the next step, and its sides are rounded outward again.
+  So growing by exactly 1° moves the south edge by 1.000000001°. Growing by 0 changes nothing.
