@@ -32,6 +32,7 @@ internal fn Span.around(sorted: [Longitude]) -> Span {
 
   var west = sorted[0], width: Degrees = sorted[sorted.size - 1] - sorted[0]
   for i in 1..sorted.size {
+    // Each candidate holds every longitude, since it only leaves out a gap between neighbors.
     invariant width >= 0 and every longitude in sorted { eastward(west, longitude) <= width }
 
     without_gap = full_turn - (sorted[i] - sorted[i - 1])
