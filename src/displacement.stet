@@ -54,6 +54,9 @@ pub fn Displacement.scaled(self, factor: F64) -> Displacement fails BadNumber {
 // Moves the arrow's tip in a straight line, from this one's at 0 to the other's at 1.
 pub fn Displacement.interpolate(self, other: Displacement, fraction: F64) -> Displacement
     fails BadNumber {
+  claim if fraction == 0.0 { succeeds and result == self }
+  claim if fraction == 1.0 { succeeds and result == other }
+
   check_finite(fraction)
   if fraction == 0.0 { return self }
   if fraction == 1.0 { return other }

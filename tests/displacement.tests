@@ -1,6 +1,22 @@
 import globe { Displacement }
-import random
+import random { Rng }
 import ./helpers { angle_between }
+
+fn any_displacement(edit rng: Rng) -> Displacement {
+  Displacement(360.0 * rng.float(), 10.0 * rng.float())
+}
+
+// Whether an arrow is the sum of some others, each times its weight, by schoolbook trigonometry.
+fn is_weighted_sum(found: Displacement, terms: [(Displacement, F64)]) -> Bool {
+  var east = 0.0, north = 0.0
+  for (arrow, weight) in terms {
+    east += weight * arrow.distance * arrow.heading.to_radians().sin()
+    north += weight * arrow.distance * arrow.heading.to_radians().cos()
+  }
+
+  (found.distance * found.heading.to_radians().sin()).is_near(east, 1e-12)
+    and (found.distance * found.heading.to_radians().cos()).is_near(north, 1e-12)
+}
 
 test "a heading wraps around" {
   expect Displacement(-90.0, 5.0) == Displacement(270.0, 5.0)
@@ -49,7 +65,35 @@ test "interpolating starts at one and ends at the other" {
     == [a, Displacement(90.0, 5.0), b]
 }
 
+test "interpolating gives more weight to the nearer end" {
+  heading = each(0.0, 90.0, 180.0, 270.0)
+  (a, b) = (Displacement(heading, 4.0), Displacement(heading, 8.0))
+  expect [-0.5, 0.25, 2.0].map(fraction => a.interpolate(b, fraction))
+    == [2.0, 5.0, 12.0].map(distance => Displacement(heading, distance))
+}
+
 expect Displacement.average(List<Displacement>()) fails :empty
+
+test "an average counts every displacement, even one that's repeated or has no length" {
+  heading = each(0.0, 90.0)
+  arrows = [8.0, 8.0, 2.0, 0.0].map(distance => Displacement(heading, distance))
+  expect [1, 2, 3, 4].map(count => Displacement.average(arrows[..count]))
+    == [8.0, 8.0, 6.0, 4.5].map(distance => Displacement(heading, distance))
+}
+
+test "arithmetic on any arrows agrees with schoolbook trigonometry" (seed: u32) {
+  var rng = random.new(seed)
+  (a, b) = (any_displacement(edit rng), any_displacement(edit rng))
+  factor = 3.0 * rng.float() - 1.0
+  expect is_weighted_sum(a.plus(b), [(a, 1.0), (b, 1.0)])
+  expect is_weighted_sum(a.minus(b), [(a, 1.0), (b, -1.0)])
+  expect is_weighted_sum(a.scaled(factor), [(a, factor)])
+  expect is_weighted_sum(a.interpolate(b, factor), [(a, 1.0 - factor), (b, factor)])
+
+  arrows = List.filled_by(1 + rng.below(20), _ => any_displacement(edit rng))
+  share = 1.0 / F64(arrows.size)
+  expect is_weighted_sum(Displacement.average(arrows), arrows.map(arrow => (arrow, share)))
+}
 
 test "only a result that's too large overflows" {
   huge = Displacement(90.0, F64.max_value())
