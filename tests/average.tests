@@ -21,6 +21,44 @@ test "positions that are one step from balancing have one" {
   expect average([Position(0, 0), Position(0.000000001, 180)]).latitude > 89.999
 }
 
+test "the limit for balance is on the center of mass, however many positions there are" {
+  // These two are one step from balancing, so their vectors add up to 1.745e-11 radii. Shared among
+  // 174 positions that's just over the limit of 1e-13, and among 176 it's just under.
+  var places: List<Position> = [Position(0, 0), Position(0.000000001, 180)]
+  opposites = [Position(0, 90), Position(0, -90)]
+  while places.size < 174 { places.extend(opposites) }
+  expect average(places).latitude > 89.999
+  places.extend(opposites)
+  expect average(places) fails :balanced
+}
+
+test "a place counts as often as it's given" {
+  (here, there) = (Position(0, 0), Position(0, 90))
+
+  // The longitude is atan(1 / 2).
+  expect average(each([here, here, there], [here, there, here])) == Position(0, 26.565051177)
+  expect average([here, here.opposite(), here]) == here
+}
+
+test "the positions' pulls cancel out at their average" (seed: u32) {
+  var rng = random.new(seed)
+  choices = List.filled_by(5, _ => any_place(edit rng))
+  places = List.filled_by(1 + 2 * rng.below(6), _ => choices[rng.below(choices.size)])
+  center = average(places)  // An odd number of places can't pair off as opposites.
+
+  var east = 0.0, north = 0.0, up = 0.0
+  for place in places {
+    arc = degree_sphere().distance(center, place).to_radians()
+    heading = if place == center.opposite() { 0.0 } else { Route(center, place).start_heading }
+    east += arc.sin() * heading.to_radians().sin()
+    north += arc.sin() * heading.to_radians().cos()
+    up += arc.cos()
+  }
+
+  // The average is rounded by less than a step, which is 1.745e-11 radii.
+  expect east.hypot(north) < 1.745e-11 * up + 1e-14
+}
+
 test "copies of a place average to that place" (place: Position) {
   expect average(List.filled(each(1, 3, 1000), place)) == place
 }
