@@ -1,6 +1,6 @@
 // Laws about several calls. This file is only here for its proofs, and users can't import it.
 
-import ./globe { BoundingBox, Degrees, Position }
+import ./globe { BoundingBox, Degrees, Latitude, Position }
 
 // Whatever angles name a place, they give that place's one value.
 pub proof fn every_spelling_is_equal(place: Position, latitude: Degrees, longitude: Degrees) {
@@ -17,6 +17,18 @@ pub proof fn coordinates_in_range_are_kept(latitude: Degrees, longitude: Degrees
 // The other claims are worded with `is_pole`, so they'd share a mistake in it.
 pub proof fn there_are_two_poles(place: Position) {
   claim place.is_pole() == (place == Position(90, 0) or place == Position(-90, 0))
+}
+
+// So a box from 170 to 190 holds whatever its user would spell with a longitude from 170 to 190.
+pub proof fn a_box_holds_what_is_spelled_between_its_edges(
+  latitude: Latitude,
+  west: Degrees,
+  longitude: Degrees,
+  east: Degrees,
+) {
+  require west <= longitude <= east
+
+  claim BoundingBox(latitude, west, latitude, east).contains(Position(latitude, longitude))
 }
 
 pub proof fn boxes_with_the_same_places_are_equal(a: BoundingBox, b: BoundingBox) {

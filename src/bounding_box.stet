@@ -45,6 +45,14 @@ pub fn BoundingBox.new(south: Degrees, west: Degrees, north: Degrees, east: Degr
     }
   }
 
+  claim if succeeds {
+    every place: Position {
+      result.contains(place)
+        == (south <= place.latitude <= north
+          and (place.is_pole() or is_passed_going_east(place.longitude, west, east)))
+    }
+  }
+
   if not (-90 <= south <= north <= 90) { fail BadLatitudes { south, north } }
   from_span(south, north, Span.between(west, east))
 }
@@ -209,4 +217,13 @@ pub spec fn is_within(
   }
 
   south <= place.latitude <= north and (place.is_pole() or is_between)
+}
+
+// What two edges mean, however they're spelled: going east from `west`, one comes to this longitude
+// no later than to `east`'s meridian, or else `east` is a whole turn or more ahead.
+pub spec fn is_passed_going_east(longitude: Degrees, west: Degrees, east: Degrees) -> Bool {
+  turn = 360_000_000_000
+  ahead = east.units - west.units
+
+  ahead >= turn or (longitude.units - west.units).floor_mod(turn) <= ahead.floor_mod(turn)
 }

@@ -21,6 +21,13 @@ test "spellings of one box are equal" {
   expect BoundingBox(0, 180, 10, -180).width() == 0
 }
 
+test "edges outside -180 to 180 hold just what's between them" {
+  turns = Degrees(360 * each(-3, -1, 0, 1, 1000))
+  box = BoundingBox(0, 170 + turns, 10, 190 + turns)
+  expect box.contains(Position(5, each(170, 180, -175, -170)))
+  expect not box.contains(Position(5, each(169.999999999, 0, -169.999999999)))
+}
+
 test "any longitudes make a box, whose edges make it again" (west: Degrees, east: Degrees) {
   box = BoundingBox(0, west, 10, east)
   expect box.contains(Position(5, west)) and box.contains(Position(5, east))
