@@ -35,7 +35,8 @@
   longitude out. It then runs from -180 to 180. A box from 180 to -180 is just the date line.
 - A box that reaches a pole holds it, whatever its longitudes. A pole by itself adds no longitudes
   to a join.
-- Of two equally narrow boxes, `join` and `around` take the one whose west edge is less.
+- Of two equally narrow boxes, `join` and `around` take the one whose west edge is less. But the two
+  poles by themselves are joined along longitude 0.
 - An intersection's pieces are in order of their west edges, and the south pole is before the north.
 - A box grows by the distance rounded up to the next step, and its sides are rounded outward again.
   So growing by exactly 1° moves the south edge by 1.000000001°. Growing by 0 changes nothing.

@@ -72,6 +72,23 @@ pub fn BoundingBox.around(places: [Position]) -> BoundingBox? {
     every place in places { box.contains(place) }
   }
 
+  claim if result is some(box) {
+    every rival: BoundingBox {
+      if places.all(place => rival.contains(place)) {
+        rival.south <= box.south and box.north <= rival.north and box.width() <= rival.width()
+      }
+    }
+  }
+
+  // A tie goes to the lesser west edge. Poles alone have no longitudes, and are put at 0.
+  claim if result is some(box) and places.any(place => not place.is_pole()) {
+    every rival: BoundingBox {
+      if places.all(place => rival.contains(place)) and rival.width() == box.width() {
+        box.west <= rival.west
+      }
+    }
+  }
+
   south = (try places.min_by(place => place.latitude)).latitude
   north = (try places.max_by(place => place.latitude)).latitude
   longitudes = places.filter(place => not place.is_pole()).map(place => place.longitude).sorted()
@@ -140,6 +157,15 @@ pub fn BoundingBox.join(self, other: BoundingBox) -> BoundingBox {
   claim result.south == min(@south, other.south) and result.north == max(@north, other.north)
   claim every rival: BoundingBox {
     if rival.covers(self) and rival.covers(other) { result.width() <= rival.width() }
+  }
+
+  // A tie goes to the lesser west edge. Poles alone have no longitudes, and are put at 0.
+  claim if not (@is_only_a_pole() and other.is_only_a_pole()) {
+    every rival: BoundingBox {
+      if rival.covers(self) and rival.covers(other) and rival.width() == result.width() {
+        result.west <= rival.west
+      }
+    }
   }
 
   longitudes = if @is_only_a_pole() {

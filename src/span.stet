@@ -29,11 +29,20 @@ internal fn Span.around(sorted: [Longitude]) -> Span {
   proved require not sorted.is_empty() and sorted.is_sorted()
 
   claim every longitude in sorted { result.contains(longitude) }
+  claim every rival: Span {
+    if rival.holds_all(sorted) { (result.width, result.west) <= (rival.width, rival.west) }
+  }
 
   var west = sorted[0], width: Degrees = sorted[sorted.size - 1] - sorted[0]
   for i in 1..sorted.size {
     // Each candidate holds every longitude, since it only leaves out a gap between neighbors.
     invariant width >= 0 and every longitude in sorted { eastward(west, longitude) <= width }
+    invariant west <= sorted[i - 1]
+    invariant every rival: Span {
+      if rival.holds_all(sorted) and not (sorted[i - 1] < rival.west <= sorted[sorted.size - 1]) {
+        (width, west) <= (rival.width, rival.west)
+      }
+    }
 
     without_gap = full_turn - (sorted[i] - sorted[i - 1])
     if without_gap < width {
@@ -43,6 +52,10 @@ internal fn Span.around(sorted: [Longitude]) -> Span {
   }
 
   Span(west, width)
+}
+
+internal spec fn Span.holds_all(self, longitudes: [Longitude]) -> Bool {
+  every longitude in longitudes { @contains(longitude) }
 }
 
 // A span that ends at the date line ends at 180, so that it doesn't seem to cross it.

@@ -13,6 +13,10 @@ test "a pole adds no longitude" {
   expect BoundingBox.around([Position(90, 0), Position(80, 100)]) == BoundingBox(80, 100, 90, 100)
 }
 
+test "the two poles are joined along the prime meridian" {
+  expect BoundingBox.around([Position(90, 0), Position(-90, 0)]) == BoundingBox(-90, 0, 90, 0)
+}
+
 test "a box around two places is their join" (seed: u32) {
   var rng = random.new(seed)
   for _ in 0..100 {
