@@ -1,4 +1,4 @@
-import globe { BoundingBox, Displacement, Position, Sphere }
+import globe { BoundingBox, Degrees, Displacement, Position, Sphere }
 import random
 import ./helpers { any_angle, any_place, degree_sphere }
 
@@ -46,6 +46,28 @@ test "a place that measures as near enough is inside" (seed: u32) {
     box = BoundingBox.at(inside).join(BoundingBox.at(any_place(edit rng)))
     expect earth.grow(box, earth.distance(inside, outside)).contains(outside)
     expect earth.grow(BoundingBox.at(inside), earth.distance(inside, outside)).contains(outside)
+  }
+}
+
+// Such a circle runs almost along a parallel where it's widest, so the last digit of a distance is
+// worth whole steps of longitude. This is what `rounding_allowance` is for.
+test "a circle that stops one step short of a pole loses nothing to rounding" {
+  sphere = each(Sphere.earth(), Sphere(1.0), degree_sphere())
+  for tenths in 1..900 {
+    center = Position(Degrees.units(tenths * 100_000_000), 0)
+
+    // A meridian touches the circle at this place, by Napier's rules for small angles.
+    slope = F64(center.latitude).to_radians().tan()
+    gap = 2.0 * 1e-9.to_radians()
+    widest = Position.from_floats(
+      90.0 - (gap / slope).sqrt().to_degrees(),
+      90.0 - (gap * slope).sqrt().to_degrees(),
+    )
+
+    for steps in 0..10 {
+      place = Position(widest.latitude, widest.longitude + Degrees.units(steps))
+      expect sphere.grow(BoundingBox.at(center), sphere.distance(center, place)).contains(place)
+    }
   }
 }
 
