@@ -34,9 +34,11 @@ internal fn from_float(degrees: F64) -> Degrees {
 // Returns the least exact angle that's above a float, which has to be from 0 up to 180.
 internal fn next_above(degrees: F64) -> Degrees {
   claim 0 < result <= 180
+  claim degrees * 1e9 * (1.0 - 1e-15) <= F64(result.units) <= degrees * 1e9 + 1.001
 
-  if Degrees.from_float(degrees, :floor) is some(below) and 0 <= below < 180 { return below + step }
-  panic("the angle is from 0 up to 180")
+  below =
+    (degrees * 1e9).floor().to_int(0, 179_999_999_999) else panic("the angle is from 0 up to 180")
+  Degrees.units(below) + step
 }
 
 internal fn show(angle: Degrees) -> Text { angle.text().without_trailing_zeros() }

@@ -1,7 +1,7 @@
 // Everything that depends on a radius.
 
 import math { tau }
-import ./angles
+import ./angles { Degrees }
 import ./bounding_box { BoundingBox }
 import ./displacement { Displacement }
 import ./great_circle
@@ -15,6 +15,7 @@ const rounding_allowance = 1.0 + 1e-14
 
 // Distances are in the same unit as the radius.
 pub type Sphere { pub readonly radius: F64 }
+  claim 0.0 < @radius and @radius.is_finite()
 
 pub Sphere is Equal
 
@@ -68,13 +69,29 @@ pub fn Sphere.grow(self, box: BoundingBox, distance: F64) -> BoundingBox fails B
     if distance == 0.0 { result == box } else { result.is_ring_if_at_pole() }
   }
 
+  claim if succeeds and distance > 0.0 {
+    result.is_taller_by(box, (distance / @radius).to_degrees())
+  }
+
+  claim if succeeds and distance > 0.0 { result.is_wider_to_match(box) }
+
   check_finite(distance)
   if distance < 0.0 { fail :negative_distance }
   if distance == 0.0 { return box }
 
-  arc = (distance / @radius).to_degrees() * rounding_allowance
-  if arc >= 180.0 { return BoundingBox.whole_sphere() }
-  box.grown(angles.next_above(arc))
+  box.grown(round_outward((distance / @radius).to_degrees()))
+}
+
+// Returns the exact arc that a box grows by. Half a turn reaches everywhere.
+fn round_outward(arc: F64) -> Degrees {
+  proved require arc >= 0.0
+
+  claim 0 < result <= 180
+  claim result == 180 or F64(result.units) >= arc * 1e9 * (1.0 + 5e-15)
+  claim arc >= 180.0 or F64(result.units) <= arc * 1e9 + 1.01
+
+  stretched = arc * rounding_allowance
+  if arc >= 180.0 or stretched >= 180.0 { 180 } else { angles.next_above(stretched) }
 }
 
 fn Sphere.arc_of(self, distance: F64) -> F64 { checked((distance / @radius).to_degrees()) }

@@ -8,6 +8,27 @@ test "a box grows more in longitude away from the equator" {
     == BoundingBox(-70.000000001, -20.322037019, 40.000000001, 30.322037019)
 }
 
+test "a box's sides move as far as a reference says" {
+  // Each margin is asin(sin(arc) / cos(latitude)) at 60 digits, in Python's mpmath, rounded up.
+  known: List<(Degrees, Degrees, Degrees)> = [
+    (0.5, 0.000000001, 0.000000002),
+    (1, 88.999999999, 89.999955277),
+    (30, 1, 1.154720083),
+    (45, 44.999999999, 89.999661487),
+    (75, 14.9, 83.456097479),
+    (89.999999997, 0.000000002, 41.810314896),
+    (89.9, 0.05, 30.000012596),
+  ]
+
+  for (latitude, arc, margin) in known {
+    for center in [Position(latitude, 0), Position(-latitude, 0)] {
+      // This distance is rounded up to the arc.
+      box = degree_sphere().grow(BoundingBox.at(center), F64(arc) - 5e-10)
+      expect (box.west, box.east) == (-margin, margin)
+    }
+  }
+}
+
 test "a box grows over the date line, and then all the way around" {
   sphere = degree_sphere()
   expect sphere.grow(BoundingBox.at(Position(0, 179)), 2.0).contains(Position(0, -179))
@@ -30,6 +51,15 @@ test "growing far enough covers the sphere" {
   box = BoundingBox.at(Position.north_pole())
   expect degree_sphere().grow(box, each(179.9999999999, 180.0, 1e9)) == BoundingBox.whole_sphere()
   expect Sphere(1e-300).grow(box, 1e300) == BoundingBox.whole_sphere()
+}
+
+test "every float just short of half a turn covers the sphere" {
+  var distance = 180.0
+  for _ in 0..200 {
+    distance = distance.nextafter(0.0)
+    expect degree_sphere().grow(BoundingBox.at(Position.north_pole()), distance)
+      == BoundingBox.whole_sphere()
+  }
 }
 
 test "a distance to grow by has to be usable" {
