@@ -1,6 +1,11 @@
 # Notes
 
 ## Open questions about the spec
+- **May a displacement hold more than a heading and a distance?** Close to a pole, different places
+  have the very same two floats, so those alone can't keep rule 2. A difference that ends there now
+  holds a private correction too, of under 1e-12 degrees along the surface. The price is that it
+  isn't equal to a displacement that's rebuilt from its heading and distance. The other choice is to
+  let rule 2 miss by that much within 0.1° of a pole.
 - **Is a latitude past a pole a spelling, or a mistake?** The spec says "every spelling", so 100° N
   is taken as 80° N on the far side. The price is that a latitude and a longitude that were swapped
   aren't noticed.
@@ -27,6 +32,8 @@
   north pole, heading h leads down longitude 180 - h, and from the south pole up longitude h.
 - A float becomes a coordinate by rounding the digits that it prints as, with ties going to even.
 - A place minus itself is distance 0 on heading 0, as is a sum of displacements that's exactly 0.
+- A difference's correction only moves a journey that ends on the same latitude. Arithmetic on
+  displacements drops it, except that interpolating at 0 or 1 returns that end as it is.
 - A displacement with a negative distance goes the opposite way. A box can't grow by one.
 - A radius is any float above 0 whose circumference fits in a float.
 - Positions count as balanced if their center of mass is within 1e-13 radii of the center, since

@@ -1,6 +1,6 @@
 // Laws about several calls. This file is only here for its proofs, and users can't import it.
 
-import ./globe { BoundingBox, Degrees, Latitude, Position }
+import ./globe { BadNumber, BoundingBox, Degrees, Latitude, NoSingleRoute, Position, Sphere }
 
 // Whatever angles name a place, they give that place's one value.
 pub proof fn every_spelling_is_equal(place: Position, latitude: Degrees, longitude: Degrees) {
@@ -17,6 +17,15 @@ pub proof fn coordinates_in_range_are_kept(latitude: Degrees, longitude: Degrees
 // The other claims are worded with `is_pole`, so they'd share a mistake in it.
 pub proof fn there_are_two_poles(place: Position) {
   claim place.is_pole() == (place == Position(90, 0) or place == Position(-90, 0))
+}
+
+// Near a pole, floats can't tell longitudes apart. That they find the latitude is only tested.
+pub fn a_difference_keeps_its_longitude(sphere: Sphere, start: Position, end: Position) -> Bool
+    fails NoSingleRoute | BadNumber {
+  claim if end.latitude.abs() > 89 and not start.is_opposite(end) { succeeds and result }
+
+  arrival = sphere.add(start, sphere.subtract(end, start))
+  arrival.latitude != end.latitude or arrival == end
 }
 
 // So a box from 170 to 190 holds whatever its user would spell with a longitude from 170 to 190.

@@ -1,8 +1,10 @@
 // A heading and a distance.
 
 import math { ExactSum }
+import ./angles { Latitude, Longitude, wrap }
 import ./average { NoAverage }
 import ./numbers { BadNumber, check_finite, checked }
+import ./position { Position }
 import ./trig { atan2, sin_cos_of_float }
 
 pub type Heading = F64 where 0.0 <= it < 360.0
@@ -14,7 +16,16 @@ internal fn to_heading(degrees: F64) -> Heading {
   Heading.of(degrees.floor_mod(360.0).abs()) else panic("a heading's angle is finite")
 }
 
-pub type Displacement { pub readonly heading: Heading, pub readonly distance: Distance }
+// Close to a pole, neighboring longitudes are so near together that they have the same heading and
+// distance, to the last digit. This says which of them is meant: a journey that ends on this
+// latitude is moved `east` along it.
+internal data Correction { latitude: Latitude, east: Longitude }
+
+pub type Displacement {
+  pub readonly heading: Heading,
+  pub readonly distance: Distance,
+  correction: Correction? = none,
+}
 
 pub Displacement is Equal
 
@@ -32,6 +43,22 @@ pub fn Displacement.new(heading: F64, distance: F64) -> Displacement fails BadNu
     heading: if distance < 0.0 { to_heading(forward + 180.0) } else { forward },
     distance: length,
   }
+}
+
+// Returns the displacement that leads to `end`, given that its floats alone lead to `reached`.
+internal fn Displacement.aimed_at(self, end: Position, reached: Position) -> Displacement {
+  if reached == end { return self }
+  east = wrap(end.longitude - reached.longitude)
+  Displacement { ..self, correction: Correction { latitude: end.latitude, east } }
+}
+
+// Returns where the displacement leads, given that its floats alone lead to `reached`.
+internal fn Displacement.corrected_end(self, reached: Position) -> Position {
+  if @correction is some(correction) and correction.latitude == reached.latitude {
+    return Position(reached.latitude, reached.longitude + correction.east)
+  }
+
+  reached
 }
 
 // The rest of these treat displacements as arrows from one place, such as a wind and an airspeed.

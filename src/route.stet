@@ -1,6 +1,6 @@
 // Routes along great circles.
 
-import ./displacement { Heading, to_heading }
+import ./displacement { Displacement, Heading, to_heading }
 import ./great_circle
 import ./numbers { BadNumber, check_finite, checked }
 import ./position { Position }
@@ -38,8 +38,14 @@ pub fn Route.new(start: Position, end: Position) -> Route fails NoSingleRoute {
   }
 }
 
-internal fn Route.setting_out(start: Position, heading: Heading, arc: F64) -> Route {
-  Route { start, end: great_circle.destination(start, heading, arc), start_heading: heading, arc }
+internal fn Route.setting_out(start: Position, displacement: Displacement, arc: F64) -> Route {
+  reached = great_circle.destination(start, displacement.heading, arc)
+  Route {
+    start,
+    end: displacement.corrected_end(reached),
+    start_heading: displacement.heading,
+    arc,
+  }
 }
 
 // Interpolates at a steady speed, from the start at 0 to the end at 1. Other fractions carry on

@@ -13,6 +13,10 @@ import ./route { NoSingleRoute, Route }
 // of `distance`, so a place that measures as near enough is never left out.
 const rounding_allowance = 1.0 + 1e-14
 
+// Up to this latitude, a step of longitude is some hundred times longer than the rounding error of
+// a displacement, so its floats alone lead to the right place.
+const polar_latitude: Degrees = 89
+
 // Distances are in the same unit as the radius.
 pub type Sphere { pub readonly radius: F64 }
   claim 0.0 < @radius and @radius.is_finite()
@@ -43,9 +47,13 @@ pub fn Sphere.subtract(self, end: Position, start: Position) -> Displacement fai
   claim fails == start.is_opposite(end)
 
   route = Route(start, end)
-  Displacement(route.start_heading, @length_of(route.arc)) catch _ {
+  rounded = Displacement(route.start_heading, @length_of(route.arc)) catch _ {
     panic("a distance is less than the circumference, which is finite")
   }
+
+  if end.latitude.abs() <= polar_latitude { return rounded }
+  reached = @add(start, rounded) catch _ { panic("the shortest way is at most about half a turn") }
+  rounded.aimed_at(end, reached)
 }
 
 // Returns where one ends up by setting out on the displacement's heading and never turning. It may
@@ -57,7 +65,7 @@ pub fn Sphere.add(self, start: Position, displacement: Displacement) -> Position
 // Returns the route that `add` follows. Since the heading is given, it can lead to the opposite
 // point, or go the long way around.
 pub fn Sphere.route(self, start: Position, displacement: Displacement) -> Route fails BadNumber {
-  Route.setting_out(start, displacement.heading, @arc_of(displacement.distance))
+  Route.setting_out(start, displacement, @arc_of(displacement.distance))
 }
 
 // Returns the smallest box that holds every place within a distance of this one, with its edges

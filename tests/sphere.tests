@@ -1,7 +1,7 @@
-import globe { Displacement, NoSingleRoute, Position, Sphere }
+import globe { Degrees, Displacement, NoSingleRoute, Position, Sphere }
 import math { pi }
-import random
-import ./helpers { angle_between, any_place, degree_sphere }
+import random { Rng }
+import ./helpers { angle_between, any_angle, any_place, degree_sphere }
 import ./known_routes { known_routes }
 
 test "distances match a reference to 15 digits" {
@@ -58,11 +58,57 @@ test "adding a difference arrives at the other place" (seed: u32) {
   for _ in 0..100 {
     (start, end) = (any_place(edit rng), any_place(edit rng))
     if end == start.opposite() { continue }
-    arrival = sphere.add(start, sphere.subtract(end, start))
+    expect sphere.add(start, sphere.subtract(end, start)) == end
+  }
+}
 
-    // Close to a pole, neighboring longitudes are nearer together than a float can tell.
-    if end.latitude.abs() <= 89.9 or end.is_pole() { expect arrival == end }
-    expect degree_sphere().distance(arrival, end) < 1e-12
+test "adding a difference arrives at a place right beside a pole" {
+  (earth, start) = (Sphere.earth(), Position(10, 20))
+  end = Position(each(89.99999, 89.999999999, -89.99999, -89.999999999), each(33, 7, 180))
+  expect earth.add(start, earth.subtract(end, start)) == end
+  expect earth.route(start, earth.subtract(end, start)).at(1.0) == end
+}
+
+test "differences tell apart two places that have the same heading and distance" {
+  (earth, start) = (Sphere.earth(), Position(10, 20))
+  a = earth.subtract(Position(89.99999, 7), start)
+  b = earth.subtract(Position(89.99999, 7.000000001), start)
+  expect a.heading == b.heading and a.distance == b.distance
+  expect a != b
+}
+
+// Each power of ten is as likely, from a step up to 10° away.
+fn near_a_pole(edit rng: Rng) -> Position {
+  away = Degrees.units(rng.below(10.pow(1 + rng.below(10))))
+  Position(if rng.below(2) == 0 { 90 - away } else { away - 90 }, any_angle(edit rng))
+}
+
+test "adding a difference arrives at any distance from a pole" (seed: u32) {
+  var rng = random.new(seed)
+  earth = Sphere.earth()
+  for _ in 0..100 {
+    (start, end) = (any_place(edit rng), near_a_pole(edit rng))
+    if end == start.opposite() { continue }
+    expect earth.add(start, earth.subtract(end, start)) == end
+  }
+}
+
+test "a difference's heading and distance lead to all but the same place, from anywhere" (
+  seed: u32,
+) {
+  var rng = random.new(seed)
+  sphere = Sphere(10.0.powi(rng.below(400) - 200))
+  for _ in 0..100 {
+    start = any_place(edit rng)
+    end = if rng.below(2) == 0 { any_place(edit rng) } else { near_a_pole(edit rng) }
+    if end == start.opposite() { continue }
+    difference = sphere.subtract(end, start)
+    rebuilt = Displacement(difference.heading, difference.distance)
+    if end.latitude.abs() <= 89.9 or end.is_pole() { expect rebuilt == difference }
+    for place in [start, Position(start.latitude, any_angle(edit rng)), any_place(edit rng)] {
+      expect degree_sphere().distance(sphere.add(place, difference), sphere.add(place, rebuilt))
+        < 1e-12
+    }
   }
 }
 
