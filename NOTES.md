@@ -35,7 +35,8 @@
 - A difference's correction only moves a journey that ends on the same latitude. Arithmetic on
   displacements drops it, except that interpolating at 0 or 1 returns that end as it is.
 - A displacement with a negative distance goes the opposite way. A box can't grow by one.
-- A radius is any float above 0 whose circumference fits in a float.
+- A radius is any float from the smallest normal one, about 2.2e-308, whose circumference fits in a
+  float. A smaller one is refused, since its distances would have too few digits to keep rule 2.
 - Positions count as balanced if their center of mass is within 1e-13 radii of the center, since
   rounding would then decide the answer.
 - A box goes all the way around if `east` is given as 360 or more above `west`, or if it leaves no

@@ -1,6 +1,11 @@
 // Checks on the floats that callers pass in.
 
-pub type BadNumber = not_finite | radius_not_positive | negative_distance | overflow
+pub type BadNumber =
+  | not_finite
+  | radius_not_positive
+  | negative_distance
+  | overflow
+  | radius_too_small
 
 pub BadNumber is Shown {
   fn text(self) -> Text {
@@ -9,6 +14,7 @@ pub BadNumber is Shown {
       :radius_not_positive => "a radius has to be above zero"
       :negative_distance => "a box can't grow by a negative distance"
       :overflow => "a result is too large for a float"
+      :radius_too_small => "a radius is too small for a float to hold its distances"
     }
   }
 }

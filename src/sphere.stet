@@ -19,14 +19,20 @@ const polar_latitude: Degrees = 89
 
 // Distances are in the same unit as the radius.
 pub type Sphere { pub readonly radius: F64 }
-  claim 0.0 < @radius and @radius.is_finite()
+  claim @radius >= F64.smallest_normal() and @radius.is_finite()
 
 pub Sphere is Equal
 
-// Fails unless the radius is above zero, and the circumference fits in a float.
+// Fails unless the radius is at least the smallest normal float, which is about 2.2e-308, and the
+// circumference fits in a float.
 pub fn Sphere.new(radius: F64) -> Sphere fails BadNumber {
+  claim succeeds == (radius >= F64.smallest_normal() and (radius * tau).is_finite())
+
   check_finite(radius)
   if radius <= 0.0 { fail :radius_not_positive }
+
+  // Smaller floats have fewer digits, so a distance would no longer lead to the right place.
+  if radius < F64.smallest_normal() { fail :radius_too_small }
   _ = checked(radius * tau)
   Sphere { radius }
 }

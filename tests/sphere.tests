@@ -33,6 +33,7 @@ test "distance is a metric" (seed: u32) {
 test "a radius has to be usable" {
   expect Sphere(each(0.0, -0.0, -1.0)) fails :radius_not_positive
   expect Sphere(each(F64.nan(), F64.infinity())) fails :not_finite
+  expect Sphere(each(5e-324, 1e-315, F64.smallest_normal().nextafter(0.0))) fails :radius_too_small
   expect Sphere(F64.max_value()) fails :overflow
 }
 
@@ -90,6 +91,17 @@ test "adding a difference arrives at any distance from a pole" (seed: u32) {
     (start, end) = (any_place(edit rng), near_a_pole(edit rng))
     if end == start.opposite() { continue }
     expect earth.add(start, earth.subtract(end, start)) == end
+  }
+}
+
+test "adding a difference arrives on the smallest and the largest spheres" (seed: u32) {
+  var rng = random.new(seed)
+  sphere = Sphere(each(F64.smallest_normal(), 2.86e307))
+  for _ in 0..50 {
+    start = any_place(edit rng)
+    for end in [any_place(edit rng), near_a_pole(edit rng)] {
+      if end != start.opposite() { expect sphere.add(start, sphere.subtract(end, start)) == end }
+    }
   }
 }
 
