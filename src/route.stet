@@ -61,6 +61,8 @@ pub fn Route.at(self, fraction: F64) -> Position fails BadNumber {
 
 // Returns the way that the route is heading at a fraction of its length.
 pub fn Route.heading_at(self, fraction: F64) -> Heading fails BadNumber {
+  claim if fraction == 0.0 and succeeds { result == @start_heading }
+
   great_circle.heading_on_arrival(@start, @start_heading, @arc_to(fraction), @at(fraction))
 }
 

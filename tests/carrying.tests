@@ -88,6 +88,12 @@ test "going nowhere turns nothing" (place: Position) {
   expect Route(place, place).carry(123.4) == 123.4
 }
 
+test "nothing has turned at the start of a route" (place: Position, heading: u16) {
+  route = degree_sphere().route(place, Displacement(F64(heading) / 7.0, 50.0))
+  expect route.heading_at(0.0) == route.start_heading
+  expect route.carry(123.4, 0.0) == 123.4
+}
+
 test "a heading to carry has to be finite" {
   expect Route(Position(0, 0), Position(0, 10)).carry(F64.nan()) fails :not_finite
 }
