@@ -103,3 +103,13 @@ test "only a result that's too large overflows" {
   expect huge.interpolate(huge, F64.nan()) fails :not_finite
   expect Displacement.average([huge, huge]) == huge
 }
+
+test "arrows that cancel out average to no displacement" {
+  winds = [Displacement(90.0, 3.0), Displacement(270.0, 1.0), Displacement(270.0, 2.0)]
+  expect Displacement.average(winds) == Displacement(0.0, 0.0)
+}
+
+test "copies of the longest or the shortest arrow average to that arrow" {
+  arrow = Displacement(90.0, each(F64.max_value(), 5e-324))
+  expect Displacement.average([arrow, arrow, arrow]) == arrow
+}
