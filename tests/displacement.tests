@@ -113,3 +113,30 @@ test "copies of the longest or the shortest arrow average to that arrow" {
   arrow = Displacement(90.0, each(F64.max_value(), 5e-324))
   expect Displacement.average([arrow, arrow, arrow]) == arrow
 }
+
+// Whole numbers of one unit add up exactly, so the right answer is known to the last digit.
+test "an average is the sum over the count, at any scale" (seed: u32) {
+  var rng = random.new(seed)
+  unit = 1.0.ldexp(each(-1074, -1030, 0, 1020))
+  for _ in 0..20 {
+    heading = 90.0 * F64(rng.below(4))
+    lengths = List.filled_by(1 + rng.below(12), _ => rng.below(31) - 15)
+    found = Displacement.average(lengths.map(length => Displacement(heading, F64(length) * unit)))
+    mean = F64(lengths.sum()) / F64(lengths.size) * unit
+    expect found == Displacement(if mean == 0.0 { 0.0 } else { heading }, mean)
+  }
+}
+
+test "an average never overflows, since it's no longer than its longest arrow" (seed: u32) {
+  var rng = random.new(seed)
+  for _ in 0..100 {
+    (heading, spread) = (360.0 * rng.float(), 0.1.powi(6 + rng.below(10)))
+    arrows = List.filled_by(
+      1 + rng.below(12),
+      _ => Displacement(heading + spread * rng.float(), F64.max_value()),
+    )
+    found = Displacement.average(arrows)
+    expect found.distance / F64.max_value() > 1.0 - 1e-15
+    expect angle_between(found.heading, heading) < spread + 1e-12
+  }
+}
