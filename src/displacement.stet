@@ -1,6 +1,6 @@
 // A heading and a distance.
 
-import math { ExactSum }
+import math { exact_sum }
 import ./angles { Latitude, Longitude, wrap }
 import ./average { NoAverage }
 import ./numbers { BadNumber, check_finite, checked }
@@ -95,17 +95,12 @@ pub fn Displacement.interpolate(self, other: Displacement, fraction: F64) -> Dis
 
 pub fn Displacement.average(displacements: [Displacement]) -> Displacement
     fails NoAverage | BadNumber {
-  if displacements.is_empty() { fail NoAverage.empty }
-
-  // Each is divided first, since their plain sum could overflow.
-  count = F64(displacements.size)
-  var east = ExactSum(), north = ExactSum()
-  for displacement in displacements {
-    east.add(displacement.east() / count)
-    north.add(displacement.north() / count)
-  }
-
-  from_parts(east.value(), north.value())
+  longest = displacements.max_by(arrow => arrow.distance) else fail NoAverage.empty
+  from_parts(
+    mean(displacements.map(arrow => arrow.east())),
+    mean(displacements.map(arrow => arrow.north())),
+    at_most: longest.distance,
+  )
 }
 
 // Returns how much of the arrow points east, which is negative if it points west.
@@ -114,7 +109,19 @@ pub fn Displacement.east(self) -> F64 { @distance * sin_cos_of_float(@heading).s
 // Returns how much of the arrow points north, which is negative if it points south.
 pub fn Displacement.north(self) -> F64 { @distance * sin_cos_of_float(@heading).cos }
 
-fn from_parts(east: F64, north: F64) -> Displacement {
-  distance = checked(east.hypot(north))
+// `at_most` is a length that the true arrow can't exceed. Its rounded parts can, which would make
+// an arrow that only just fits in a float overflow.
+fn from_parts(east: F64, north: F64, at_most: F64 = F64.infinity()) -> Displacement {
+  distance = checked(min(east.hypot(north), at_most))
   Displacement(if distance == 0.0 { 0.0 } else { atan2(east, north) }, distance)
+}
+
+// Dividing comes last, or its rounding would keep parts from canceling.
+fn mean(parts: [F64]) -> F64 {
+  count = F64(parts.size)
+  total = exact_sum(parts)
+  if total.is_finite() { return total / count }
+
+  // The mean fits even if the sum doesn't, and a power of two changes none of its digits.
+  (exact_sum(parts.map(part => part.ldexp(-64))) / count).ldexp(64)
 }
