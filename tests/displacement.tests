@@ -140,3 +140,8 @@ test "an average never overflows, since it's no longer than its longest arrow" (
     expect angle_between(found.heading, heading) < spread + 1e-12
   }
 }
+
+test "interpolating between equal arrows goes nowhere, however far it's taken" {
+  arrow = Displacement(90.0, 5.0)
+  expect arrow.interpolate(arrow, each(1e17, -1e17, 1e308)) == arrow
+}
