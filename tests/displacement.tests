@@ -6,6 +6,17 @@ fn any_displacement(edit rng: Rng) -> Displacement {
   Displacement(360.0 * rng.float(), 10.0 * rng.float())
 }
 
+// Each number of bits is as likely, up to 52, so a float holds even the sum of two exactly.
+fn any_whole_number(edit rng: Rng) -> Int {
+  reach = 2.pow(rng.below(53))
+  rng.below(2 * reach + 1) - reach
+}
+
+// Returns the arrow that arithmetic should give, which has heading 0 if it has no length.
+fn along(heading: F64, length: F64) -> Displacement {
+  Displacement(if length == 0.0 { 0.0 } else { heading }, length)
+}
+
 // Whether an arrow is the sum of some others, each times its weight, by schoolbook trigonometry.
 fn is_weighted_sum(found: Displacement, terms: [(Displacement, F64)]) -> Bool {
   var east = 0.0, north = 0.0
@@ -122,8 +133,7 @@ test "an average is the sum over the count, at any scale" (seed: u32) {
     heading = 90.0 * F64(rng.below(4))
     lengths = List.filled_by(1 + rng.below(12), _ => rng.below(31) - 15)
     found = Displacement.average(lengths.map(length => Displacement(heading, F64(length) * unit)))
-    mean = F64(lengths.sum()) / F64(lengths.size) * unit
-    expect found == Displacement(if mean == 0.0 { 0.0 } else { heading }, mean)
+    expect found == along(heading, F64(lengths.sum()) / F64(lengths.size) * unit)
   }
 }
 
@@ -144,4 +154,37 @@ test "an average never overflows, since it's no longer than its longest arrow" (
 test "interpolating between equal arrows goes nowhere, however far it's taken" {
   arrow = Displacement(90.0, 5.0)
   expect arrow.interpolate(arrow, each(1e17, -1e17, 1e308)) == arrow
+}
+
+// The lengths and the fraction are whole numbers, so integers give the answer to the last digit.
+test "interpolating keeps its digits at any fraction and scale" (seed: u32) {
+  var rng = random.new(seed)
+  unit = 1.0.ldexp(each(-1074, 0, 970))
+  for _ in 0..50 {
+    heading = 90.0 * F64(rng.below(4))
+    (first, change) = (any_whole_number(edit rng), any_whole_number(edit rng))
+    fraction = any_whole_number(edit rng) * 2.pow(rng.below(10))
+    a = Displacement(heading, F64(first) * unit)
+    b = Displacement(heading, F64(first + change) * unit)
+    length = F64(i128(first) + i128(change) * i128(fraction)) * unit
+    if length.is_finite() {
+      expect a.interpolate(b, F64(fraction)) == along(heading, length)
+    } else {
+      expect a.interpolate(b, F64(fraction)) fails :overflow
+    }
+  }
+}
+
+test "interpolating between the ends never overflows" (seed: u32) {
+  var rng = random.new(seed)
+  for _ in 0..100 {
+    a = Displacement(360.0 * rng.float(), F64.max_value())
+    b = Displacement(a.heading + 360.0 * 0.5.powi(rng.below(50)), F64.max_value())
+    fraction = rng.float()
+    (found, scale) = (a.interpolate(b, fraction), 1e-308)
+    expect is_weighted_sum(found.scaled(scale), [
+      (a.scaled(scale), 1.0 - fraction),
+      (b.scaled(scale), fraction),
+    ])
+  }
 }
