@@ -1,6 +1,6 @@
 // A heading and a distance.
 
-import math { exact_sum }
+import math { exact_dot, exact_sum }
 import ./angles { Latitude, Longitude, wrap }
 import ./average { NoAverage }
 import ./numbers { BadNumber, check_finite, checked }
@@ -88,8 +88,9 @@ pub fn Displacement.interpolate(self, other: Displacement, fraction: F64) -> Dis
   if fraction == 0.0 { return self }
   if fraction == 1.0 { return other }
   from_parts(
-    @east() * (1.0 - fraction) + other.east() * fraction,
-    @north() * (1.0 - fraction) + other.north() * fraction,
+    blend(@east(), other.east(), fraction),
+    blend(@north(), other.north(), fraction),
+    at_most: if 0.0 < fraction < 1.0 { max(@distance, other.distance) } else { F64.infinity() },
   )
 }
 
@@ -114,6 +115,16 @@ pub fn Displacement.north(self) -> F64 { @distance * sin_cos_of_float(@heading).
 fn from_parts(east: F64, north: F64, at_most: F64 = F64.infinity()) -> Displacement {
   distance = checked(min(east.hypot(north), at_most))
   Displacement(if distance == 0.0 { 0.0 } else { atan2(east, north) }, distance)
+}
+
+// Returns start + (end - start) * fraction. Far beyond the ends, its products all but cancel, so
+// they can't be rounded first.
+fn blend(start: F64, end: F64, fraction: F64) -> F64 {
+  exact = exact_dot([start, end, start], [1.0, fraction, -fraction])
+  if exact.is_finite() { return exact }
+
+  // The answer may fit even if a product doesn't. Halving makes the difference fit too.
+  2.0 * (end / 2.0 - start / 2.0).mul_add(fraction, start / 2.0)
 }
 
 // Dividing comes last, or its rounding would keep parts from canceling.

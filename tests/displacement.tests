@@ -113,6 +113,8 @@ test "only a result that's too large overflows" {
   expect huge.scaled(F64.nan()) fails :not_finite
   expect huge.interpolate(huge, F64.nan()) fails :not_finite
   expect Displacement.average([huge, huge]) == huge
+  expect huge.interpolate(huge.scaled(-1.0), 0.75) == huge.scaled(-0.5)
+  expect (huge.interpolate(huge.scaled(-0.25), 1.5).east() / huge.distance).is_near(-0.875, 1e-15)
 }
 
 test "arrows that cancel out average to no displacement" {
@@ -167,7 +169,9 @@ test "interpolating keeps its digits at any fraction and scale" (seed: u32) {
     a = Displacement(heading, F64(first) * unit)
     b = Displacement(heading, F64(first + change) * unit)
     length = F64(i128(first) + i128(change) * i128(fraction)) * unit
-    if length.is_finite() {
+    if fraction == 0 or fraction == 1 {
+      expect a.interpolate(b, F64(fraction)) == [a, b][fraction]
+    } else if length.is_finite() {
       expect a.interpolate(b, F64(fraction)) == along(heading, length)
     } else {
       expect a.interpolate(b, F64(fraction)) fails :overflow
