@@ -37,6 +37,11 @@ test "a tie is rounded the same way however it's spelled" {
   expect Position.from_floats(169.9999999985, 180.0000000005) == place
 }
 
+test "a float that's too large for Degrees is still read as it's written" {
+  expect Position.from_floats(0.0, each(3_600_000_000.1, 36_000_000_000.1)) == Position(0, 0.1)
+  expect Position.from_floats(0.0, each(3.6e22, 3.6e23)) == Position(0, 0)
+}
+
 test "a float that isn't finite is refused" {
   bad = each(F64.nan(), F64.infinity(), -F64.infinity())
   expect Position.from_floats(bad, 0.0) fails :not_finite
