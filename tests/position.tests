@@ -1,4 +1,5 @@
 import globe { Degrees, Position }
+import random
 
 test "a longitude wraps around" {
   expect Position(10, 190) == Position(10, -170)
@@ -40,6 +41,25 @@ test "a tie is rounded the same way however it's spelled" {
 test "a float that's too large for Degrees is still read as it's written" {
   expect Position.from_floats(0.0, each(3_600_000_000.1, 36_000_000_000.1)) == Position(0, 0.1)
   expect Position.from_floats(0.0, each(3.6e22, 3.6e23)) == Position(0, 0)
+}
+
+// A float keeps 15 digits as they're written, so each of these has no more than that.
+test "whole turns in a float change nothing, however many there are" (seed: u32) {
+  var rng = random.new(seed)
+  for places in 0..=9 {
+    turn = 360 * 10.pow(places)
+    (digits, turns) = (rng.below(turn), rng.below(10.pow(rng.below(13 - places))))
+    for sign in [1, -1] {
+      spelled = F64.from_decimal(digits + sign * turns * turn, -places)
+      angle = Degrees.units(digits * 10.pow(9 - places))
+      expect Position.from_floats(spelled, spelled) == Position(angle, angle)
+    }
+  }
+
+  // Every power of ten from 1000 up is 280 more than some whole turns.
+  count = rng.below(2 * 10.pow(7)) - 10.pow(7)
+  huge = F64.from_decimal(count, 3 + rng.below(299))
+  expect Position.from_floats(huge, huge) == Position(Degrees(280 * count), Degrees(280 * count))
 }
 
 test "a float that isn't finite is refused" {
