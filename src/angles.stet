@@ -26,9 +26,14 @@ internal fn wrap(angle: Degrees) -> Longitude {
 // other rule rounds an angle the same way after it's negated or turned.
 internal fn from_float(degrees: F64) -> Degrees {
   check_finite(degrees)
-  Degrees.from_float(degrees, :half_even)
-    else Degrees.from_float(degrees.floor_mod(360.0), :half_even)
-    else panic("an angle of less than a turn fits")
+  if Degrees.from_float(degrees, :half_even) is some(angle) { return angle }
+
+  // It's too large to fit, so it has fewer than nine places. Its digits are moved into place one at
+  // a time, dropping whole turns. The float's own remainder would go by its binary value instead.
+  (digits, exponent) = degrees.decimal_digits() else panic("a finite float has digits")
+  var wrapped = wrap(Degrees.units(digits))
+  for _ in -9..exponent { wrapped = wrap(wrapped * 10) }
+  wrapped
 }
 
 // Returns the least exact angle that's above a float, which has to be from 0 up to 180.
