@@ -79,6 +79,13 @@ test "a place that measures as near enough is inside" (seed: u32) {
   }
 }
 
+test "a place that measures as near enough is inside on a tiny sphere too" {
+  sphere = Sphere(1e-305)
+  center = Position(89.999999995, 0)
+  place = each(Position(89.999999997, 53.130102356), Position(89.999999995, 0.000000001))
+  expect sphere.grow(BoundingBox.at(center), sphere.distance(center, place)).contains(place)
+}
+
 // Such a circle runs almost along a parallel where it's widest, so the last digit of a distance is
 // worth whole steps of longitude. This is what `rounding_allowance` is for.
 test "a circle that stops one step short of a pole loses nothing to rounding" {
