@@ -86,6 +86,29 @@ test "a place that measures as near enough is inside on a tiny sphere too" {
   expect sphere.grow(BoundingBox.at(center), sphere.distance(center, place)).contains(place)
 }
 
+// Beside a pole, distances are at their shortest, and their last digits decide the longitude.
+test "growing by the distance to a place beside a pole reaches it, on any sphere" (seed: u32) {
+  var rng = random.new(seed)
+  for _ in 0..100 {
+    sphere = Sphere((1.0 + rng.float()).ldexp(rng.below(2041) / 2.pow(rng.below(10)) - 1022))
+
+    // The pole, the center and the circle's widest place make a right triangle. Its sides are whole
+    // steps, by Euclid's formula, so rounding up to a step leaves no room for error.
+    n = 1 + rng.below(10)
+    m = n + 1 + rng.below(10)
+    center = Position(90 - Degrees.units(m * m + n * n), 0)
+    widest = Position.from_floats(
+      F64(90 - Degrees.units(m * m - n * n)),
+      2.0 * F64(n).atan2(F64(m)).to_degrees(),
+    )
+
+    for near in [center, widest] {
+      place = Position(near.latitude, near.longitude + Degrees.units(10.pow(rng.below(5))))
+      expect sphere.grow(BoundingBox.at(center), sphere.distance(center, place)).contains(place)
+    }
+  }
+}
+
 // Such a circle runs almost along a parallel where it's widest, so the last digit of a distance is
 // worth whole steps of longitude. This is what `rounding_allowance` is for.
 test "a circle that stops one step short of a pole loses nothing to rounding" {
