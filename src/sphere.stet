@@ -110,4 +110,10 @@ fn round_outward(arc: F64) -> Degrees {
 
 fn Sphere.arc_of(self, distance: F64) -> F64 { checked((distance / @radius).to_degrees()) }
 
-fn Sphere.length_of(self, arc: F64) -> F64 { arc.to_radians() * @radius }
+fn Sphere.length_of(self, arc: F64) -> F64 {
+  length = arc.to_radians() * @radius
+
+  // A float this small has few digits. Rounding it down could put different places 0 apart, or lose
+  // more than `rounding_allowance` makes up for.
+  if arc > 0.0 and length < F64.smallest_normal() { length.nextafter(1.0) } else { length }
+}
