@@ -62,3 +62,10 @@ pub proof fn pieces_only_share_poles(a: BoundingBox, b: BoundingBox, place: Posi
 
   claim a.intersect(b).count(piece => piece.contains(place)) <= 1
 }
+
+// So an intersection only comes in two pieces if no one box holds just the shared places.
+pub proof fn a_shared_box_is_never_cut(a: BoundingBox, b: BoundingBox, inner: BoundingBox) {
+  require a.covers(inner), b.covers(inner)
+
+  claim a.intersect(b).any(piece => piece.covers(inner))
+}

@@ -187,6 +187,10 @@ pub fn BoundingBox.intersect(self, other: BoundingBox) -> List<BoundingBox> {
     result.any(piece => piece.contains(place)) == (@contains(place) and other.contains(place))
   }
 
+  claim if result.size == 2 {
+    (result[0].west, result[0].south) < (result[1].west, result[1].south)
+  }
+
   south = max(@south, other.south)
   north = min(@north, other.north)
   if south > north { return [] }
