@@ -89,6 +89,8 @@ pub fn BoundingBox.around(places: [Position]) -> BoundingBox? {
     }
   }
 
+  claim if result is some(box) and places.all(place => place.is_pole()) { box.west == 0 }
+
   south = (try places.min_by(place => place.latitude)).latitude
   north = (try places.max_by(place => place.latitude)).latitude
   longitudes = places.filter(place => not place.is_pole()).map(place => place.longitude).sorted()
@@ -167,6 +169,8 @@ pub fn BoundingBox.join(self, other: BoundingBox) -> BoundingBox {
       }
     }
   }
+
+  claim if @is_only_a_pole() and other.is_only_a_pole() { result.west == 0 }
 
   longitudes = if @is_only_a_pole() {
     other.longitudes()
