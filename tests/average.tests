@@ -1,4 +1,4 @@
-import globe { Displacement, Position, Route, average }
+import globe { Displacement, Position, Route, Sphere, average }
 import random
 import ./helpers { any_place, degree_sphere }
 
@@ -70,6 +70,21 @@ test "the average of two is halfway between them" (seed: u32) {
     start = any_place(edit rng)
     end = sphere.add(start, Displacement(360.0 * rng.float(), 179.9 * rng.float()))
     expect sphere.distance(average([start, end]), Route(start, end).at(0.5)) < 2e-9
+  }
+}
+
+test "the average of two that are nearly opposite is only off by their rounding" (seed: u32) {
+  var rng = random.new(seed)
+  sphere = Sphere(1.0)
+  for _ in 0..100 {
+    start = any_place(edit rng)
+    nudge = Displacement(360.0 * rng.float(), 2.0 * 0.1.powi(2 + rng.below(10)))
+    end = sphere.add(start.opposite(), nudge)
+    gap = sphere.distance(end, start.opposite())
+
+    // Each answer is also rounded by less than a step, which is 1.745e-11 radii.
+    expect sphere.distance(average([start, end]), Route(start, end).at(0.5))
+      < 1e-15 / gap + 2.0 * 1.745e-11
   }
 }
 
