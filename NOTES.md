@@ -13,6 +13,12 @@
   hold places that the two don't share, so the answer is a list of up to two boxes.
 - **Which average is meant?** It's the point of the surface above the positions' center of mass, and
   not the point with the least squared distance along the surface. For two positions they agree.
+- **How precise must the average of nearly balanced positions be?** It's worked out in floats. For
+  two places on the Earth that are 0.1 mm from opposite, it can be 150 m from their route's midpoint.
+  Near the poles two places can be closer still to opposite, and then have a route but no average.
+  Doing better would take wider arithmetic, or a special case for two.
+- **Should the two poles alone be joined along longitude 0?** They are, since that's a pole's own
+  longitude. The rule for other ties would give -180.
 - **Are displacements added and averaged too, or only positions?** Both are. Displacements combine
   as arrows from one place, as a wind and an airspeed do.
 
@@ -31,12 +37,14 @@
 - A heading at a pole is measured as if one had walked there along the prime meridian. So from the
   north pole, heading h leads down longitude 180 - h, and from the south pole up longitude h.
 - A float becomes a coordinate by rounding the digits that it prints as, with ties going to even.
-- A place minus itself is distance 0 on heading 0, as is a sum of displacements that's exactly 0.
+- A place minus itself is distance 0 on heading 0, as is a sum or an average of displacements that's
+  exactly 0. One that's scaled by 0 keeps its heading.
 - A difference's correction only moves a journey that ends on the same latitude. Arithmetic on
   displacements drops it, except that interpolating at 0 or 1 returns that end as it is.
 - A displacement with a negative distance goes the opposite way. A box can't grow by one.
 - A radius is any float from the smallest normal one, about 2.2e-308, whose circumference fits in a
   float. A smaller one is refused, since its distances would have too few digits to keep rule 2.
+- A distance below 2.2e-308 is rounded up, so different places are never 0 apart.
 - Positions count as balanced if their center of mass is within 1e-13 radii of the center, since
   rounding would then decide the answer.
 - A box goes all the way around if `east` is given as 360 or more above `west`, or if it leaves no
