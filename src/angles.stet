@@ -11,6 +11,12 @@ internal const full_turn: Degrees = 360
 // The least angle that there is.
 internal const step: Degrees = 0.000_000_001
 
+// The same, for angles that are floats.
+internal const float_step = 1e-9
+
+// An angle of up to a turn that was worked out in floats is well within this of its true value.
+internal const float_error = 1e-12
+
 // Whether an angle, given in billionths of a degree, is a whole number of turns.
 internal spec fn is_whole_turns(units: Int) -> Bool { units % 360_000_000_000 == 0 }
 
@@ -44,6 +50,16 @@ internal fn next_above(degrees: F64) -> Degrees {
   below =
     (degrees * 1e9).floor().to_int(0, 179_999_999_999) else panic("the angle is from 0 up to 180")
   Degrees.units(below) + step
+}
+
+// Rounds up an angle that was worked out in floats, unless only their error puts it above an exact
+// one. Either way, no float within that error has a greater angle as its nearest.
+internal fn round_up(degrees: F64) -> Degrees {
+  Degrees.from_float(degrees - float_error, :ceiling) else panic("the angle is within a turn")
+}
+
+internal fn round_down(degrees: F64) -> Degrees {
+  Degrees.from_float(degrees + float_error, :floor) else panic("the angle is within a turn")
 }
 
 internal fn show(angle: Degrees) -> Text { angle.text().without_trailing_zeros() }

@@ -8,7 +8,7 @@ import ./angles { Degrees, Latitude }
 import ./displacement { Heading, to_heading }
 import ./position { Position }
 import ./trig { atan2, sin_cos, sin_cos_of_float, sin_cos_of_half }
-import ./vector { Frame, Local }
+import ./vector { Frame, Local, Vector }
 
 // Returns the length of the shortest way between two places, from 0 to 180.
 internal fn arc_between(a: Position, b: Position) -> F64 {
@@ -47,13 +47,16 @@ internal fn heading_between(start: Position, end: Position) -> Heading {
 // Returns where one ends up by setting out on a heading and never turning. The arc is any finite
 // number.
 internal fn destination(start: Position, heading: Heading, arc: F64) -> Position {
+  found = unrounded_destination(start.latitude, heading, arc).to_position()
+  Position(found.latitude, start.longitude + found.longitude)
+}
+
+// Makes that journey from the prime meridian, which keeps the start's longitude exact.
+internal fn unrounded_destination(latitude: Latitude, heading: Heading, arc: F64) -> Vector {
   along = sin_cos_of_float(arc)
   course = sin_cos_of_float(heading)
   local = Local { east: along.sin * course.sin, north: along.sin * course.cos, up: along.cos }
-
-  // Working from the prime meridian keeps the start's longitude exact.
-  found = Frame(start.latitude, 0).to_vector(local).to_position()
-  Position(found.latitude, start.longitude + found.longitude)
+  Frame(latitude, 0).to_vector(local)
 }
 
 // Returns the heading at the end of that same journey. It's measured at `end` as that was rounded,
@@ -70,6 +73,34 @@ internal fn heading_on_arrival(
   forward = Local { east: along.cos * course.sin, north: along.cos * course.cos, up: -along.sin }
   direction = Frame(start.latitude, 0).to_vector(forward)
   Frame(end.latitude, end.longitude - start.longitude).heading_of(direction)
+}
+
+// Where a place lies, for a traveler on a great circle. It's abreast after an arc of `ahead`, from
+// 0 up to 360. It's then an arc of `left` away, which is negative if it's on the right.
+internal data Offset { ahead: F64, left: F64 }
+
+internal fn offset_of(place: Position, start: Position, heading: Heading) -> Offset {
+  course = sin_cos_of_float(heading)
+  frame = Frame(start.latitude, 0)
+  upright = Local { east: 0.0, north: 0.0, up: 1.0 }
+  target = Frame(place.latitude, place.longitude - start.longitude).to_vector(upright)
+
+  up = target.dot(frame.to_vector(upright))
+  forward = target.dot(frame.to_vector(Local { east: course.sin, north: course.cos, up: 0.0 }))
+  left = target.dot(frame.to_vector(Local { east: -course.cos, north: course.sin, up: 0.0 }))
+  Offset { ahead: atan2(forward, up).floor_mod(360.0).abs(), left: atan2(left, up.hypot(forward)) }
+}
+
+// Returns for how far the traveler is within an arc of the place, before and after it's abreast.
+// That's 180 if the whole circle is so near, and none if no part of it is.
+internal fn Offset.reach(self, radius: F64) -> F64? {
+  least = @left.abs()
+  if radius < least { return none }
+  if radius + least >= 180.0 { return 180.0 }
+
+  // This is acos(cos(radius) / cos(least)), in a form that keeps its digits close to 0 and 180.
+  opposite = (sin_cos_of_float(radius - least).sin * sin_cos_of_float(radius + least).sin).sqrt()
+  atan2(opposite, sin_cos_of_float(radius).cos)
 }
 
 // Returns the most that the longitude can change within an arc of a place at this latitude, rounded

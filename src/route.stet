@@ -1,9 +1,11 @@
 // Routes along great circles.
 
+import ./bounding_box { BoundingBox }
 import ./displacement { Displacement, Heading, to_heading }
-import ./great_circle
+import ./great_circle { Offset }
 import ./numbers { BadNumber, check_finite, checked }
 import ./position { Position }
+import ./route_box
 
 // Every great circle through a point also goes through its opposite, and all are equally short.
 pub data NoSingleRoute { start: Position, end: Position }
@@ -72,6 +74,19 @@ pub fn Route.carry(self, heading: F64, fraction: F64 = 1.0) -> Heading fails Bad
   check_finite(heading)
   turn = @heading_at(fraction) - @start_heading
   to_heading(to_heading(heading) + turn)
+}
+
+// Returns the smallest box that holds all of the route, with its bulge toward a pole. It goes the
+// route's own way around, and its edges are rounded outward.
+pub fn Route.bounding_box(self) -> BoundingBox {
+  claim result.contains(@start) and result.contains(@end)
+
+  // The end is exact, so close to a pole its longitude needn't be the one that the floats lead to.
+  route_box.around_path(self).join(BoundingBox.at(@start)).join(BoundingBox.at(@end))
+}
+
+internal fn Route.offset_of(self, place: Position) -> Offset {
+  great_circle.offset_of(place, @start, @start_heading)
 }
 
 fn Route.arc_to(self, fraction: F64) -> F64 {

@@ -10,10 +10,14 @@ internal data Vector { x: F64, y: F64, z: F64 }
 
 // Returns the place that the vector points at from the center.
 internal fn Vector.to_position(self) -> Position {
-  Position.from_floats(atan2(@z, @x.hypot(@y)), atan2(@y, @x)) catch _ {
-    panic("a vector's parts are finite")
-  }
+  Position.from_floats(@latitude(), @longitude()) catch _ { panic("a vector's parts are finite") }
 }
+
+internal fn Vector.latitude(self) -> F64 { atan2(@z, @x.hypot(@y)) }
+
+internal fn Vector.longitude(self) -> F64 { atan2(@y, @x) }
+
+internal fn Vector.dot(self, other: Vector) -> F64 { @x * other.x + @y * other.y + @z * other.z }
 
 // A vector as it's seen by someone who stands on the surface.
 internal data Local { east: F64, north: F64, up: F64 }

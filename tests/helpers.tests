@@ -1,4 +1,4 @@
-import globe { BoundingBox, Degrees, Position, Sphere }
+import globe { BoundingBox, Degrees, Displacement, Position, Route, Sphere }
 import math { pi }
 import random { Rng }
 
@@ -24,3 +24,55 @@ pub fn angle_between(a: F64, b: F64) -> F64 { ((a - b + 180.0).floor_mod(360.0) 
 
 // Returns a box for a test in which only the longitudes matter.
 pub fn band(west: Degrees, east: Degrees) -> BoundingBox { BoundingBox(0, west, 10, east) }
+
+// Returns a route on a heading, whose length is in degrees.
+pub fn journey(start: Position, heading: F64, arc: F64) -> Route {
+  degree_sphere().route(start, Displacement(heading, arc))
+}
+
+// Returns a route on the Earth that's some number of circumferences long.
+pub fn laps(start: Position, heading: F64, turns: F64) -> Route {
+  earth = Sphere.earth()
+  earth.route(start, Displacement(heading, turns * earth.circumference()))
+}
+
+pub fn tokyo_to_san_francisco() -> Route {
+  Route(Position(35.5494, 139.7798), Position(37.6213, -122.379))
+}
+
+// Half of these are between two places, and half are on a heading, for up to three turns. Many end
+// at a pole or beside one, or miss one by less than a step.
+pub fn any_route(edit rng: Rng) -> Route {
+  start = any_place(edit rng)
+  if rng.below(2) == 0 {
+    end = any_place(edit rng)
+    if end != start.opposite() { return Route(start, end) }
+  }
+
+  heading = if rng.below(3) == 0 { 180.0 * F64(rng.below(2)) } else { F64(any_angle(edit rng)) }
+  arc = match rng.below(3) {
+    0 => F64(90 - start.latitude * (2 * rng.below(2) - 1)) + 180.0 * F64(rng.below(3))
+    1 => F64(any_angle(edit rng)) + 360.0 * F64(rng.below(3))
+    else => F64(any_angle(edit rng))
+  }
+
+  journey(start, heading + any_nudge(edit rng), arc + any_nudge(edit rng))
+}
+
+// Returns nothing, half a step, where rounding is a toss-up, or anything else under two steps.
+fn any_nudge(edit rng: Rng) -> F64 {
+  sign = F64(2 * rng.below(2) - 1)
+  match rng.below(4) {
+    0 | 1 => 0.0
+    2 => sign * 5e-10
+    else => sign * 2e-9 * rng.float() * 0.1.powi(rng.below(6))
+  }
+}
+
+// Returns fractions all along a route, and ever closer to its ends, down to the last few floats.
+pub fn telling_fractions() -> List<F64> {
+  var fractions = List.filled_by(65, i => F64(i) / 64.0)
+  for i in 1..=53 { fractions.extend([1.0.ldexp(-i), 1.0 - 1.0.ldexp(-i)]) }
+  for i in 1..=48 { fractions.push(1.0 - F64(i).ldexp(-53)) }
+  fractions
+}

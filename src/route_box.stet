@@ -1,0 +1,93 @@
+// The box of a route.
+
+import ./angles { Degrees, float_error, float_step, round_down, round_up }
+import ./bounding_box { BoundingBox }
+import ./great_circle
+import ./position { Position }
+import ./route { Route }
+import ./trig { sin_cos_of_float }
+import ./vector { Vector }
+
+// A place that's this near to a pole is sure to be rounded to it, and so has no longitude.
+const pole_radius = float_step / 2.0 - float_error
+
+// Close to a pole, a longitude's error is worth many steps, so the last one needn't be the
+// furthest. It's as if the fraction were off by up to some eight floats either way, so the furthest
+// is among this many before the end.
+const last_fractions = 32
+
+// Returns the box of the path that a route's start, heading and arc describe.
+internal fn around_path(route: Route) -> BoundingBox {
+  (south, north) = latitudes(route)
+  eastward = sin_cos_of_float(route.start_heading).sin
+  longitude = route.start.longitude
+  (west, east) = if route.start.is_pole() or eastward == 0.0 {
+    meridians(route)
+  } else if eastward > 0.0 {
+    (longitude, longitude + longitude_covered(route))
+  } else {
+    (longitude - longitude_covered(route), longitude)
+  }
+
+  BoundingBox(south, west, north, east) catch _ { panic("latitudes are from -90 to 90") }
+}
+
+// A route is furthest south and north at its ends, or where a pole is abreast.
+fn latitudes(route: Route) -> (Degrees, Degrees) {
+  start = F64(route.start.latitude)
+  end = place_after(route, route.arc).latitude()
+  south_pole = route.offset_of(Position.south_pole())
+  north_pole = route.offset_of(Position.north_pole())
+  south = if south_pole.ahead <= route.arc { south_pole.left.abs() - 90.0 } else { end }
+  north = if north_pole.ahead <= route.arc { 90.0 - north_pole.left.abs() } else { end }
+  (round_down(min(start, south)), round_up(max(start, north)))
+}
+
+// Returns the west and east edges for a route that runs along meridians. It takes a new one each
+// time that it leaves a pole.
+fn meridians(route: Route) -> (Degrees, Degrees) {
+  var places: List<Position> = [route.start, route.end]
+  for pole in [Position.south_pole(), Position.north_pole()] {
+    at_pole = route.offset_of(pole).ahead
+    if route.arc <= at_pole + pole_radius { continue }
+
+    // A route that starts at a pole may run between two exact meridians.
+    east = place_after(route, at_pole + 90.0).longitude()
+    places.push(Position(0, route.start.longitude + round_down(east)))
+    places.push(Position(0, route.start.longitude + round_up(east)))
+  }
+
+  box = BoundingBox.around(places) else panic("there are places")
+  (box.west, box.east)
+}
+
+// Returns how many degrees of longitude any other route passes. It only ever goes east, or only
+// west, and passes 180 of them in each half of a turn.
+fn longitude_covered(route: Route) -> Degrees {
+  if route.arc >= 360.0 - float_error { return 360 }
+
+  last_arc = arc_before_final_pole(route)
+  var fraction = 1.0, furthest = 0.0
+  for _ in 0..last_fractions {
+    fraction = fraction.nextafter(0.0)
+    arc = last_arc * fraction
+    away = place_after(route, arc).longitude().abs()
+    furthest = max(furthest, if arc <= 180.0 { away } else { 360.0 - away })
+  }
+
+  round_up(furthest)
+}
+
+// Returns the route's arc, without any last part that's rounded to a pole. That part can swing
+// through half of all longitudes, though the route gives none of them.
+fn arc_before_final_pole(route: Route) -> F64 {
+  if not route.end.is_pole() { return route.arc }
+  pole = route.offset_of(route.end)
+  reach = pole.reach(pole_radius) else return route.arc
+  if (route.arc - pole.ahead).abs() <= reach { pole.ahead - reach } else { route.arc }
+}
+
+// Its longitude is measured from the route's start.
+fn place_after(route: Route, arc: F64) -> Vector {
+  great_circle.unrounded_destination(route.start.latitude, route.start_heading, arc)
+}

@@ -1,0 +1,161 @@
+import globe { BoundingBox, Degrees, Position, Route }
+import random
+import ./helpers { any_place, any_route, degree_sphere, journey, laps, telling_fractions }
+import ./helpers { tokyo_to_san_francisco }
+
+test "a flight's box holds its bulge, whichever way it's flown" {
+  flight = tokyo_to_san_francisco()
+  box = each(flight, Route(flight.end, flight.start)).bounding_box()
+
+  // At 60 digits, in Python's mpmath, the flight reaches 48.51249999933.
+  expect box == BoundingBox(35.5494, 139.7798, 48.5125, -122.379)
+  expect box.crosses_date_line()
+}
+
+test "a route bulges south below the equator" {
+  expect journey(Position(0, 20), 240.0, 180.0).bounding_box() == BoundingBox(-30, -160, 0, 20)
+}
+
+test "a route through a pole uses two meridians, which are joined as boxes are" {
+  (a, b) = (Position(80, 10), Position(70, -170))
+  expect each(Route(a, b), Route(b, a)).bounding_box() == BoundingBox(70, -170, 90, 10)
+  expect Route(Position(-80, 0), Position(-70, 180)).bounding_box()
+    == BoundingBox(-90, -180, -70, 0)
+}
+
+test "a pole at a route's end adds no longitudes" {
+  (place, pole) = (Position(80, 33), Position.north_pole())
+  route = each(Route(place, pole), Route(pole, place), journey(place, 0.0, 10.0000000004))
+  expect route.bounding_box() == BoundingBox(80, 33, 90, 33)
+}
+
+test "a route that's a hair off a meridian gains nothing from its last half step to a pole" {
+  box = journey(Position(0, 33), 180.0.nextafter(0.0), 90.0000000004).bounding_box()
+  expect (box.south, box.west, box.north) == (-90, 33, 0)
+
+  // It misses the pole by 2.8e-14 degrees, which is 0.00326° of longitude half a step away.
+  expect 33.00325 < box.east < 33.00327
+}
+
+test "a route from pole to pole keeps to one meridian, and takes the opposite one after that" {
+  pole = Position.north_pole()
+  expect journey(pole, 140.0, 180.0).bounding_box() == BoundingBox(-90, 40, 90, 40)
+  expect journey(pole, 140.0, 181.0).bounding_box() == BoundingBox(-90, -140, 90, 40)
+}
+
+test "a route that just misses a pole goes around it on its own side" {
+  start = Position(80, 10)
+  expect Route(start, Position(70, -170.000000001)).bounding_box()
+    == BoundingBox(70, 10, 90, -170.000000001)
+
+  // This one's heading is rounded to 0, but its end still shows which side it's on.
+  expect Route(Position(0, -170), Position(89.999999999, 10.000000001)).bounding_box()
+    == BoundingBox(0, 10, 90, -170)
+}
+
+test "a box follows the route's own way around" {
+  expect laps(Position(0, 100), 90.0, 0.75).bounding_box() == BoundingBox(0, 100, 0, 10)
+  expect laps(Position(0, 100), 270.0, 0.75).bounding_box() == BoundingBox(0, -170, 0, 100)
+}
+
+test "a full turn or more goes all the way around, unless it runs along meridians" {
+  turns = each(1.0, 2.0, 101.0, 1e300)
+  expect laps(Position(0, 0), 60.0, turns).bounding_box() == BoundingBox(-30, -180, 30, 180)
+  expect laps(Position(0, 0), 90.0, turns).bounding_box() == BoundingBox(0, -180, 0, 180)
+  expect laps(Position(89.999999999, 0), 90.0, turns).bounding_box().width() == 360
+  expect laps(Position(5, 20), 1e-30, turns).bounding_box() == BoundingBox.whole_sphere()
+  expect laps(Position(5, 20), 180.0, turns).bounding_box() == BoundingBox(-90, -160, 90, 20)
+}
+
+test "a route of no length has the box of just its place" (seed: u32) {
+  var rng = random.new(seed)
+  for place in [Position(10, 20), Position.south_pole(), any_place(edit rng)] {
+    expect Route(place, place).bounding_box() == BoundingBox.at(place)
+    for heading in [90.0, 180.0, 360.0 * rng.float()] {
+      expect journey(place, heading, 0.0).bounding_box() == BoundingBox.at(place)
+    }
+  }
+}
+
+test "a route's box contains every place that it gives" (seed: u32) {
+  var rng = random.new(seed)
+  fractions = telling_fractions()
+  for _ in 0..20 {
+    route = any_route(edit rng)
+    box = route.bounding_box()
+    for fraction in fractions { expect box.contains(route.at(fraction)) }
+  }
+}
+
+// Bisects for where a route turns from northward to southward, or back, going by its own heading.
+fn turning_places(route: Route) -> List<Position> {
+  var places = List<Position>()
+  for part in 0..16 {
+    var low = F64(part) / 16.0, high = F64(part + 1) / 16.0
+    northward = is_northward(route, low)
+    if is_northward(route, high) == northward { continue }
+    for _ in 0..52 {
+      middle = (low + high) / 2.0
+      if is_northward(route, middle) == northward { low = middle } else { high = middle }
+    }
+
+    places.extend([route.at(low), route.at(high)])
+  }
+
+  places
+}
+
+fn is_northward(route: Route, fraction: F64) -> Bool {
+  not (90.0 < route.heading_at(fraction) < 270.0)
+}
+
+test "a route reaches the south and north edges of its box, and stays between them" (seed: u32) {
+  var rng = random.new(seed)
+  for _ in 0..20 {
+    route = any_route(edit rng)
+    box = route.bounding_box()
+    places = turning_places(route) + [route.start, route.end]
+    expect places.all(place => box.contains(place))
+    expect places.any(place => place.latitude - box.south <= 0.000_000_003)
+    expect places.any(place => box.north - place.latitude <= 0.000_000_003)
+  }
+}
+
+// Whether a place is within three steps of a meridian, along its parallel.
+fn is_beside(place: Position, longitude: Degrees) -> Bool {
+  degree_sphere().distance(place, Position(place.latitude, longitude)) <= 3e-9
+}
+
+test "the sides of a short route's box are at its ends, the narrower way around" (seed: u32) {
+  var rng = random.new(seed)
+  for _ in 0..100 {
+    (start, end) = (any_place(edit rng), any_place(edit rng))
+    if end == start.opposite() { continue }
+    box = Route(start, end).bounding_box()
+    ends = BoundingBox.at(start).join(BoundingBox.at(end))
+    expect box.covers(ends)
+    if end.latitude.abs() <= 89.9 or end.is_pole() {
+      expect box.width() - ends.width() <= 0.000_000_001
+    } else {
+      expect box.west == ends.west or is_beside(end, box.west)
+      expect box.east == ends.east or is_beside(end, box.east)
+      expect box.width() - ends.width() < 0.1
+    }
+  }
+}
+
+test "a route on a heading is as wide as its parts, added up" (seed: u32) {
+  var rng = random.new(seed)
+  for _ in 0..100 {
+    start = Position.from_floats(160.0 * rng.float() - 80.0, 360.0 * rng.float())
+    heading = 10.0 + 160.0 * rng.float() + 180.0 * F64(rng.below(2))
+    route = journey(start, heading, 359.0 * rng.float())
+    quarters = List.filled_by(5, i => route.at(F64(i) / 4.0))
+    var width: Degrees = 0
+    for i in 0..4 {
+      width += BoundingBox.at(quarters[i]).join(BoundingBox.at(quarters[i + 1])).width()
+    }
+
+    expect 0 <= route.bounding_box().width() - width <= 0.000_000_001
+  }
+}
