@@ -9,6 +9,7 @@ import ./src/angles
 import ./src/average as averaging
 import ./src/bounding_box
 import ./src/displacement
+import ./src/nearest
 import ./src/numbers
 import ./src/position
 import ./src/route
@@ -39,6 +40,15 @@ pub type Displacement = displacement.Displacement
 
 // A way from one place to another along a great circle.
 pub type Route = route.Route
+
+// How much of a route is behind, from 0 at its start to 1 at its end.
+pub type Fraction = route.Fraction
+
+// Where a route is nearest to some place, how far away that place is, and on which side.
+pub type Nearest = nearest.Nearest
+
+// Left or right of a route's great circle, looking ahead, or neither if it's within a step of it.
+pub type Side = nearest.Side
 
 // A sphere of some radius, which turns angles into distances.
 pub type Sphere = sphere.Sphere

@@ -7,6 +7,9 @@ import ./numbers { BadNumber, check_finite, checked }
 import ./position { Position }
 import ./route_box
 
+// How much of a route is behind, from 0 at its start to 1 at its end.
+pub type Fraction = F64 where 0.0 <= it <= 1.0
+
 // Every great circle through a point also goes through its opposite, and all are equally short.
 pub data NoSingleRoute { start: Position, end: Position }
 

@@ -5,6 +5,7 @@ import ./angles { Degrees }
 import ./bounding_box { BoundingBox }
 import ./displacement { Displacement }
 import ./great_circle
+import ./nearest { Nearest }
 import ./numbers { BadNumber, check_finite, checked }
 import ./position { Position }
 import ./route { NoSingleRoute, Route }
@@ -72,6 +73,22 @@ pub fn Sphere.add(self, start: Position, displacement: Displacement) -> Position
 // point, or go the long way around.
 pub fn Sphere.route(self, start: Position, displacement: Displacement) -> Route fails BadNumber {
   Route.setting_out(start, displacement, @arc_of(displacement.distance))
+}
+
+// Returns the place on a route, between its ends or at one, that's nearest to another. If both
+// ends, several laps or the whole route are equally near to within a step, it's the earliest.
+pub fn Sphere.nearest(self, route: Route, place: Position) -> Nearest {
+  claim result.place == route.at(result.fraction)
+  claim result.distance == @distance(place, result.place)
+
+  fraction = nearest.fraction_for(place, route)
+  found = route.at(fraction) catch _ { panic("a route has a place at every fraction of it") }
+  Nearest {
+    fraction,
+    place: found,
+    distance: @distance(place, found),
+    side: nearest.side_of(place, route),
+  }
 }
 
 // Returns the smallest box that holds every place within a distance of this one, with its edges
