@@ -15,6 +15,7 @@ import ./src/position
 import ./src/route
 import ./src/sphere
 import ./src/span
+import ./src/stretches
 
 // An exact angle, in whole billionths of a degree. One of those is 0.11 mm on the Earth.
 pub type Degrees = angles.Degrees
@@ -50,6 +51,9 @@ pub type Nearest = nearest.Nearest
 // Left or right of a route's great circle, looking ahead, or neither if it's within a step of it.
 pub type Side = nearest.Side
 
+// The fractions of a route at which it enters a box, and leaves it again.
+pub type Stretch = stretches.Stretch
+
 // A sphere of some radius, which turns angles into distances.
 pub type Sphere = sphere.Sphere
 
@@ -67,6 +71,9 @@ pub type NoAverage = averaging.NoAverage
 
 // The failure for a box that's upside down, or has an edge beyond a pole.
 pub type BadLatitudes = bounding_box.BadLatitudes
+
+// The failure for a route that's too long to list its stretches.
+pub type TooManyTurns = stretches.TooManyTurns
 
 // The failure for a float that can't be used.
 pub type BadNumber = numbers.BadNumber

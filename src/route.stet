@@ -6,6 +6,7 @@ import ./great_circle { Offset }
 import ./numbers { BadNumber, check_finite, checked }
 import ./position { Position }
 import ./route_box
+import ./stretches { Stretch, TooManyTurns }
 
 // How much of a route is behind, from 0 at its start to 1 at its end.
 pub type Fraction = F64 where 0.0 <= it <= 1.0
@@ -86,6 +87,12 @@ pub fn Route.bounding_box(self) -> BoundingBox {
 
   // The end is exact, so close to a pole its longitude needn't be the one that the floats lead to.
   route_box.around_path(self).join(BoundingBox.at(@start)).join(BoundingBox.at(@end))
+}
+
+// Returns where the route is inside a box or on its edge, in order of travel and on every lap. The
+// stretches never overlap or touch. Fails if the route makes over 100 full turns.
+pub fn Route.stretches_inside(self, box: BoundingBox) -> List<Stretch> fails TooManyTurns {
+  stretches.inside(box, self)
 }
 
 internal fn Route.offset_of(self, place: Position) -> Offset {
