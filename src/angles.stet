@@ -55,11 +55,12 @@ internal fn next_above(degrees: F64) -> Degrees {
 // Rounds up an angle that was worked out in floats, unless only their error puts it above an exact
 // one. Either way, no float within that error has a greater angle as its nearest.
 internal fn round_up(degrees: F64) -> Degrees {
-  Degrees.from_float(degrees - float_error, :ceiling) else panic("the angle is within a turn")
+  claim -360 <= result <= 360
+
+  units = ((degrees - float_error) * 1e9).ceil().to_int(-full_turn.units, full_turn.units)
+  Degrees.units(units else panic("the angle is within a turn"))
 }
 
-internal fn round_down(degrees: F64) -> Degrees {
-  Degrees.from_float(degrees + float_error, :floor) else panic("the angle is within a turn")
-}
+internal fn round_down(degrees: F64) -> Degrees { -round_up(-degrees) }
 
 internal fn show(angle: Degrees) -> Text { angle.text().without_trailing_zeros() }

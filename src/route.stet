@@ -92,6 +92,13 @@ pub fn Route.bounding_box(self) -> BoundingBox {
 // Returns where the route is inside a box or on its edge, in order of travel and on every lap. The
 // stretches never overlap or touch. Fails if the route makes over 100 full turns.
 pub fn Route.stretches_inside(self, box: BoundingBox) -> List<Stretch> fails TooManyTurns {
+  claim fails == (@arc > 36_000.000_000_000_5)
+  claim if succeeds { stretches.are_apart_and_in_order(result) }
+  claim if succeeds and box.contains(@start) { not result.is_empty() and result[0].enter == 0.0 }
+  claim if succeeds and box.contains(@end) {
+    not result.is_empty() and result[result.size - 1].leave == 1.0
+  }
+
   stretches.inside(box, self)
 }
 

@@ -79,7 +79,7 @@ pub fn Sphere.route(self, start: Position, displacement: Displacement) -> Route 
 // ends, several laps or the whole route are equally near to within a step, it's the earliest.
 pub fn Sphere.nearest(self, route: Route, place: Position) -> Nearest {
   claim result.place == route.at(result.fraction)
-  claim result.distance == @distance(place, result.place)
+  claim identical(result.distance, @distance(place, result.place))
 
   fraction = nearest.fraction_for(place, route)
   found = route.at(fraction) catch _ { panic("a route has a place at every fraction of it") }

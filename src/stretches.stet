@@ -40,9 +40,20 @@ internal fn inside(box: BoundingBox, route: Route) -> List<Stretch> fails TooMan
     add(edit stretches, Stretch { enter: 0.0, leave: if route.arc == 0.0 { 1.0 } else { 0.0 } })
   }
 
-  for stretch in on_each_lap(route, parts_in_box(route, box)) { add(edit stretches, stretch) }
+  for stretch in on_each_lap(route, parts_in_box(route, box)) {
+    invariant are_apart_and_in_order(stretches)
+
+    add(edit stretches, stretch)
+  }
+
   if box.contains(route.end) { add(edit stretches, Stretch { enter: 1.0, leave: 1.0 }) }
   stretches
+}
+
+// Whether each stretch enters no later than it leaves, and leaves before the next one enters.
+pub spec fn are_apart_and_in_order(stretches: [Stretch]) -> Bool {
+  (every stretch in stretches { stretch.enter <= stretch.leave })
+    and (every i in 1..stretches.size { stretches[i - 1].leave < stretches[i].enter })
 }
 
 // Adds a stretch that enters no sooner than the others did, and joins it to the last if they touch.
@@ -56,6 +67,10 @@ fn add(edit stretches: List<Stretch>, next: Stretch) {
 
 // Repeats the parts of one lap for as far as the route goes. They come in order, but may overlap.
 fn on_each_lap(route: Route, parts: [Part]) -> List<Stretch> {
+  proved require every part in parts { part.from <= part.to }
+
+  claim every stretch in result { stretch.enter <= stretch.leave }
+
   var stretches = List<Stretch>()
   if route.arc == 0.0 { return stretches }
   for lap in 0..=max_turns {
@@ -109,6 +124,8 @@ fn parts_in_disc(route: Route, center: Position, radius: Degrees) -> List<Part> 
 
 // Returns where the parts of one list overlap those of another.
 fn shared(these: [Part], those: [Part]) -> List<Part> {
+  claim every part in result { part.from <= part.to }
+
   var overlaps = List<Part>()
   for a in these {
     for b in those {
