@@ -11,9 +11,9 @@ import ./vector { Vector }
 // A place that's this near to a pole is sure to be rounded to it, and so has no longitude.
 const pole_radius = float_step / 2.0 - float_error
 
-// Close to a pole, a longitude's error is worth many steps, so the last one needn't be the
-// furthest. It's as if the fraction were off by up to some eight floats either way, so the furthest
-// is among this many before the end.
+// Close to a pole, the last digit of a sine is worth many steps of longitude, and nothing promises
+// that it never dips as its angle rises. That's as if the fraction were off by up to some eight
+// floats either way, so the furthest longitude is among this many before the end.
 const last_fractions = 32
 
 // Returns the box of the path that a route's start, heading and arc describe.

@@ -53,6 +53,15 @@ test "a route that just misses a pole goes around it on its own side" {
     == BoundingBox(0, 10, 90, -170)
 }
 
+// The last place is 2e-15 degrees from the end along the surface, but 98,000 steps east of it.
+test "a box holds a place that rounding puts past the end, and goes no further" {
+  route = Route(Position(0, 0), Position(89.999999999, 50))
+  last = route.at(1.0.nextafter(0.0))
+  expect last.longitude > 50.00001
+  expect route.bounding_box().contains(last)
+  expect route.bounding_box().east - last.longitude <= 0.000_000_001
+}
+
 test "a box follows the route's own way around" {
   expect laps(Position(0, 100), 90.0, 0.75).bounding_box() == BoundingBox(0, 100, 0, 10)
   expect laps(Position(0, 100), 270.0, 0.75).bounding_box() == BoundingBox(0, -170, 0, 100)
@@ -65,6 +74,10 @@ test "a full turn or more goes all the way around, unless it runs along meridian
   expect laps(Position(89.999999999, 0), 90.0, turns).bounding_box().width() == 360
   expect laps(Position(5, 20), 1e-30, turns).bounding_box() == BoundingBox.whole_sphere()
   expect laps(Position(5, 20), 180.0, turns).bounding_box() == BoundingBox(-90, -160, 90, 20)
+}
+
+test "a turn that's only short by its last digits goes all the way around" {
+  expect journey(Position(89.999999999, 0), 90.0, 360.0 - 2e-13).bounding_box().width() == 360
 }
 
 test "a route of no length has the box of just its place" (seed: u32) {
