@@ -5,6 +5,7 @@
   reaches that edge. Within about 0.01° of a pole, `at` can give a longitude that's many steps past
   the end's, though it's under 1e-12 degrees away along the surface. Rule 8 puts it in the box, so
   that side is then more than three steps beyond the end's meridian where it's far from the pole.
+  From (0, 0) to (89.999999999, 50), the east edge is 50.000097843. Only changing `at` would avoid it.
 
 ## Rules that must always hold
 1. Every spelling of the same place compares equal, and different places never do.
@@ -64,7 +65,8 @@
 - The nearest place is what the route gives at a fraction from 0 to 1, which is exactly 0 or 1 at an
   end. If both ends, several laps or the whole route are equally near to within a step, it's the
   earliest. A place is on neither side within a step of the route's great circle.
-- "Within a step" includes exactly one step.
+- "Within a step" includes exactly one step. If a route leads away from a place and later comes back,
+  its start wins unless the route then gets more than a step nearer.
 - Stretches are in order of travel, and never overlap or touch. A route that starts inside enters at
   exactly 0, and one that ends inside leaves at exactly 1. Edges, a mere touch and a pole that the box
   reaches all count as inside.
