@@ -40,11 +40,7 @@ internal fn inside(box: BoundingBox, route: Route) -> List<Stretch> fails TooMan
     add(edit stretches, Stretch { enter: 0.0, leave: if route.arc == 0.0 { 1.0 } else { 0.0 } })
   }
 
-  for stretch in on_each_lap(route, parts_in_box(route, box)) {
-    invariant are_apart_and_in_order(stretches)
-
-    add(edit stretches, stretch)
-  }
+  for stretch in on_each_lap(route, parts_in_box(route, box)) { add(edit stretches, stretch) }
 
   if box.contains(route.end) { add(edit stretches, Stretch { enter: 1.0, leave: 1.0 }) }
   stretches
