@@ -1,11 +1,7 @@
 # Notes
 
 ## Open questions about the spec
-- **Where is a route's box "three steps too large" measured?** It's taken to be where the route
-  reaches that edge. Within about 0.01° of a pole, `at` can give a longitude that's many steps past
-  the end's, though it's under 1e-12 degrees away along the surface. Rule 8 puts it in the box, so
-  that side is then more than three steps beyond the end's meridian where it's far from the pole.
-  From (0, 0) to (89.999999999, 50), the east edge is 50.000097843. Only changing `at` would avoid it.
+None.
 
 ## Rules that must always hold
 1. Every spelling of the same place compares equal, and different places never do.
@@ -21,6 +17,9 @@
 9. If a box contains the place that a route gives at a fraction from 0 to 1, that fraction is in one
    of its stretches.
 10. No place on a route is nearer than its nearest place, by more than three steps.
+11. With a grid, every edge of a box is a whole multiple of the grid's size.
+12. With a grid, a box's height and its width each differ by less than two grid sizes from what they
+    are without one.
 
 ## Other rules
 - A latitude past a pole is a spelling, so 100° N is 80° N on the far side.
@@ -53,7 +52,8 @@
 - An intersection is a list of up to two boxes, since boxes can meet at both ends. They're in order
   of their west edges, and the south pole is before the north.
 - A box grows by the distance rounded up to the next step, and its sides are rounded outward again.
-  So growing by exactly 1° moves the south edge by 1.000000001°. Growing by 0 changes nothing.
+  So growing by exactly 1° moves the south edge by 1.000000001°. Growing by 0 changes nothing,
+  apart from putting the box on a grid if there is one.
 
 ### Where a route goes
 - A route's box is the smallest that holds all of it. It follows the route's own way around, and a
@@ -76,3 +76,16 @@
   it's inside a box from 0 to 1 or not at all.
 - A route's box may be three steps too large along the surface, and a stretch may include places that
   far outside its box. Neither may be too small.
+- Those three steps are measured where the route reaches that edge. Within about 0.01° of a pole,
+  `at` can give a longitude that's many steps past the end's, and the box holds that place. From
+  (0, 0) to (89.999999999, 50), the east edge is 50.000097843.
+
+### Boxes on a grid
+The sizes of boxes that are given above are those without a grid.
+- A grid's lines are the whole multiples of its size, from the equator and the prime meridian. A size
+  is refused unless it's above 0 and goes into 90 a whole number of times.
+- Each edge of the answer without a grid is rounded outward to a line, which keeps rules 7 and 8. An
+  edge that's on a line stays there, and one that's a single step past it goes on to the next. So
+  (0, 0) grown by exactly 1° on a grid of 1 is (-2, -2, 2, 2).
+- A box goes all the way around if it did without the grid, or if its rounded sides meet or pass each
+  other. It then runs from -180 to 180. An edge that's rounded to a pole doesn't make it do so.
