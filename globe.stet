@@ -9,6 +9,7 @@ import ./src/angles
 import ./src/average as averaging
 import ./src/bounding_box
 import ./src/displacement
+import ./src/grid
 import ./src/nearest
 import ./src/numbers
 import ./src/position
@@ -63,6 +64,9 @@ pub type BoundingBox = bounding_box.BoundingBox
 // How many degrees of longitude a box covers, from 0 to 360.
 pub type Width = span.Width
 
+// Evenly spaced parallels and meridians, to put a box's edges on.
+pub type Grid = grid.Grid
+
 // The failure for two points that are exactly opposite.
 pub type NoSingleRoute = route.NoSingleRoute
 
@@ -71,6 +75,9 @@ pub type NoAverage = averaging.NoAverage
 
 // The failure for a box that's upside down, or has an edge beyond a pole.
 pub type BadLatitudes = bounding_box.BadLatitudes
+
+// The failure for a grid size that isn't above 0, or that would leave the poles between two lines.
+pub type BadGrid = grid.BadGrid
 
 // The failure for a route that's too long to list its stretches.
 pub type TooManyTurns = stretches.TooManyTurns

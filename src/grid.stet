@@ -1,0 +1,32 @@
+// Grids of evenly spaced parallels and meridians.
+
+import ./angles { Degrees, show }
+
+// Its lines are the whole multiples of its size, from the equator and the prime meridian. The poles
+// and the date line are always among them.
+pub type Grid { pub readonly size: Degrees }
+  claim 0 < @size <= 90 and 90_000_000_000 % @size.units == 0
+
+pub Grid is Equal
+
+pub type BadGrid = not_positive(Degrees) | does_not_divide_90(Degrees)
+
+pub BadGrid is Shown {
+  fn text(self) -> Text {
+    match self {
+      :not_positive(size) => "a grid size has to be above zero, but got {show(size)}"
+      :does_not_divide_90(size) =>
+        "a grid size has to go into 90 a whole number of times, but got {show(size)}"
+    }
+  }
+}
+
+// Fails unless the size is above 0, and goes into 90 a whole number of times.
+pub fn Grid.new(size: Degrees) -> Grid fails BadGrid {
+  claim succeeds == (size > 0 and 90_000_000_000 % size.units == 0)
+  claim if succeeds { result.size == size }
+
+  if size <= 0 { fail :not_positive(size) }
+  if Degrees(90).units % size.units != 0 { fail :does_not_divide_90(size) }
+  Grid { size }
+}
