@@ -2,6 +2,7 @@
 
 import ./angles { Degrees, Latitude, Longitude, show, step }
 import ./great_circle
+import ./grid { Grid }
 import ./position { Position }
 import ./span { Span, Width }
 
@@ -228,6 +229,15 @@ internal fn BoundingBox.grown(self, arc: Degrees) -> BoundingBox {
   // Meridians are closest together on the edge that's nearer to a pole.
   margin = great_circle.longitude_reach(max(-@south, @north), arc)
   from_span(south, north, @longitudes().widened(margin))
+}
+
+// Rounds each edge outward to a line of the grid, if there is one.
+internal fn BoundingBox.on_grid(self, grid: Grid?) -> BoundingBox {
+  lines = grid else return self
+
+  // The east edge is left unwrapped, so that sides which meet or pass go all the way around.
+  longitudes = Span.between(lines.round_down(@west), lines.round_up(@west + @width()))
+  from_span(lines.round_down(@south), lines.round_up(@north), longitudes)
 }
 
 // Whether the south and north edges have each moved out by an arc, or else stopped at a pole. They

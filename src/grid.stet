@@ -30,3 +30,16 @@ pub fn Grid.new(size: Degrees) -> Grid fails BadGrid {
   if Degrees(90).units % size.units != 0 { fail :does_not_divide_90(size) }
   Grid { size }
 }
+
+// Returns the first line that isn't below an angle.
+internal fn Grid.round_up(self, angle: Degrees) -> Degrees {
+  require -540 <= angle <= 540
+
+  Degrees.units(angle.units.round_up(@size.units))
+}
+
+internal fn Grid.round_down(self, angle: Degrees) -> Degrees {
+  require -540 <= angle <= 540
+
+  -@round_up(-angle)
+}

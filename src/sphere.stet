@@ -5,6 +5,7 @@ import ./angles { Degrees }
 import ./bounding_box { BoundingBox }
 import ./displacement { Displacement }
 import ./great_circle
+import ./grid { Grid }
 import ./nearest { Nearest }
 import ./numbers { BadNumber, check_finite, checked }
 import ./position { Position }
@@ -92,25 +93,27 @@ pub fn Sphere.nearest(self, route: Route, place: Position) -> Nearest {
 }
 
 // Returns the smallest box that holds every place within a distance of this one, with its edges
-// rounded outward. If that reaches a pole, it goes all the way around.
-pub fn Sphere.grow(self, box: BoundingBox, distance: F64) -> BoundingBox fails BadNumber {
+// rounded outward. If that reaches a pole, it goes all the way around. Given a grid, each edge of
+// that box is then rounded outward to a line.
+pub fn Sphere.grow(self, box: BoundingBox, distance: F64, grid: Grid? = none) -> BoundingBox
+    fails BadNumber {
   claim succeeds == (distance.is_finite() and distance >= 0.0)
   claim if succeeds { result.covers(box) }
-  claim if succeeds {
+  claim if succeeds and grid is none {
     if distance == 0.0 { result == box } else { result.is_ring_if_at_pole() }
   }
 
-  claim if succeeds and distance > 0.0 {
+  claim if succeeds and grid is none and distance > 0.0 {
     result.is_taller_by(box, (distance / @radius).to_degrees())
   }
 
-  claim if succeeds and distance > 0.0 { result.is_wider_to_match(box) }
+  claim if succeeds and grid is none and distance > 0.0 { result.is_wider_to_match(box) }
 
   check_finite(distance)
   if distance < 0.0 { fail :negative_distance }
-  if distance == 0.0 { return box }
+  if distance == 0.0 { return box.on_grid(grid) }
 
-  box.grown(round_outward((distance / @radius).to_degrees()))
+  box.grown(round_outward((distance / @radius).to_degrees())).on_grid(grid)
 }
 
 // Returns the exact arc that a box grows by. Half a turn reaches everywhere.
