@@ -3,6 +3,7 @@
 import ./bounding_box { BoundingBox }
 import ./displacement { Displacement, Heading, to_heading }
 import ./great_circle { Offset }
+import ./grid { Grid }
 import ./numbers { BadNumber, check_finite, checked }
 import ./position { Position }
 import ./route_box
@@ -81,12 +82,13 @@ pub fn Route.carry(self, heading: F64, fraction: F64 = 1.0) -> Heading fails Bad
 }
 
 // Returns the smallest box that holds all of the route, with its bulge toward a pole. It goes the
-// route's own way around, and its edges are rounded outward.
-pub fn Route.bounding_box(self) -> BoundingBox {
+// route's own way around, and its edges are rounded outward, to the lines of a grid if one is
+// given.
+pub fn Route.bounding_box(self, grid: Grid? = none) -> BoundingBox {
   claim result.contains(@start) and result.contains(@end)
 
   // The end is exact, so close to a pole its longitude needn't be the one that the floats lead to.
-  route_box.around_path(self).join(BoundingBox.at(@start)).join(BoundingBox.at(@end))
+  route_box.around_path(self).join(BoundingBox.at(@start)).join(BoundingBox.at(@end)).on_grid(grid)
 }
 
 // Returns where the route is inside a box or on its edge, in order of travel and on every lap. The

@@ -1,6 +1,7 @@
-import globe { BoundingBox, Degrees, Grid, Position, Sphere }
+import globe { BadNumber, BoundingBox, Degrees, Grid, Position, Route, Sphere }
 import random { Rng }
-import ./helpers { any_angle, any_place, band, degree_sphere }
+import ./helpers { any_angle, any_place, any_route, band, degree_sphere, laps }
+import ./helpers { tokyo_to_san_francisco }
 
 test "a grid size has to be above 0" {
   size: Degrees = each(0, -1, -0.000_000_001, -90)
@@ -122,4 +123,61 @@ test "a grown box on any grid is the plain one, rounded outward" (seed: u32) {
     grid = any_grid(edit rng)
     expect is_rounded_from(sphere.grow(box, distance, grid), sphere.grow(box, distance), grid)
   }
+}
+
+test "a route's box is put on a grid, across the date line too" {
+  to_seattle = Route(Position(35.5494, 139.7798), Position(47.4502, -122.3088))
+  box = to_seattle.bounding_box(Grid(0.25))
+  expect box == BoundingBox(35.5, 139.75, 54.5, -122.25) and box.crosses_date_line()
+
+  from_sydney = Route(Position(-33.9461, 151.1772), Position(33.9416, -118.4085))
+  expect from_sydney.bounding_box(Grid(1)) == BoundingBox(-34, 151, 34, -118)
+}
+
+test "a route's box that's already on the grid stays as it is" {
+  expect tokyo_to_san_francisco().bounding_box(Grid(0.0001))
+    == BoundingBox(35.5494, 139.7798, 48.5125, -122.379)
+
+  place = Position(10, 20)
+  expect Route(place, place).bounding_box(Grid(2.5)) == BoundingBox(10, 20, 10, 20)
+}
+
+test "a route's box that's rounded to the date line doesn't cross it" {
+  box = Route(Position(10.2, 170.3), Position(19.7, 179.8)).bounding_box(Grid(1))
+  expect box == BoundingBox(10, 170, 20, 180) and not box.crosses_date_line()
+}
+
+test "a route's box on a grid goes all the way around for a full turn, but not for a pole" {
+  expect laps(Position(0, 0), 60.0, 1.0).bounding_box(Grid(9)) == BoundingBox(-36, -180, 36, 180)
+  expect Route(Position(80.5, 33.5), Position(89.5, 33.5)).bounding_box(Grid(1))
+    == BoundingBox(80, 33, 90, 34)
+}
+
+fn flight_box(size: Degrees) -> BoundingBox { tokyo_to_san_francisco().bounding_box(Grid(size)) }
+
+test "a route's box takes the coarsest and the finest grid, and refuses a bad size" {
+  expect flight_box(90) == BoundingBox(0, 90, 90, -90)
+  expect flight_box(0.000_000_001) == tokyo_to_san_francisco().bounding_box()
+  expect flight_box(each(0, -1)) fails :not_positive(_)
+  expect flight_box(each(0.7, 4, 180)) fails :does_not_divide_90(_)
+}
+
+test "a route's box on any grid is the plain one, rounded outward" (seed: u32) {
+  var rng = random.new(seed)
+  for _ in 0..50 {
+    (route, grid) = (any_route(edit rng), any_grid(edit rng))
+    box = route.bounding_box(grid)
+    expect is_rounded_from(box, route.bounding_box(), grid)
+    expect box.contains(route.at(rng.float()))
+  }
+}
+
+// These compile only while a call without a grid can't fail because of one.
+fn plain_box(route: Route) -> BoundingBox fails nothing { route.bounding_box() }
+
+fn plain_growth(box: BoundingBox) -> BoundingBox fails BadNumber { Sphere.earth().grow(box, 100e3) }
+
+test "a caller without a grid has no new failure to list" {
+  place = Position(51.47, -0.4543)
+  expect plain_growth(plain_box(Route(place, place))).north == 52.369320364
 }
