@@ -1,6 +1,7 @@
 // Laws about several calls. This file is only here for its proofs, and users can't import it.
 
-import ./globe { BadNumber, BoundingBox, Degrees, Latitude, NoSingleRoute, Position, Sphere }
+import ./globe { BadNumber, BoundingBox, Degrees, Grid, Latitude, NoSingleRoute, Position }
+import ./globe { Route, Sphere }
 
 // Whatever angles name a place, they give that place's one value.
 pub proof fn every_spelling_is_equal(place: Position, latitude: Degrees, longitude: Degrees) {
@@ -68,4 +69,39 @@ pub proof fn a_shared_box_is_never_cut(a: BoundingBox, b: BoundingBox, inner: Bo
   require a.covers(inner), b.covers(inner)
 
   claim a.intersect(b).any(piece => piece.covers(inner))
+}
+
+// So a grid loses no place that the box would hold without one.
+pub fn a_grid_rounds_a_grown_box_outward(
+  sphere: Sphere,
+  box: BoundingBox,
+  distance: F64,
+  grid: Grid,
+) -> ProofOnly<Bool> fails BadNumber {
+  claim if succeeds { result }
+
+  plain = sphere.grow(box, distance)
+  rounded = sphere.grow(box, distance, grid)
+  proof_only(rounded.is_rounded_from(plain, grid) and rounded.covers(plain))
+}
+
+pub proof fn a_grid_rounds_a_routes_box_outward(route: Route, grid: Grid) {
+  claim if route.bounding_box() returns plain and route.bounding_box(grid) returns rounded {
+    rounded.is_rounded_from(plain, grid) and rounded.covers(plain)
+  }
+}
+
+pub proof fn a_grid_adds_less_than_two_sizes(rounded: BoundingBox, plain: BoundingBox, grid: Grid) {
+  require rounded.is_rounded_from(plain, grid)
+
+  claim 0 <= (rounded.north - rounded.south) - (plain.north - plain.south) < grid.size * 2
+  claim 0 <= rounded.width() - plain.width() < grid.size * 2
+}
+
+pub proof fn a_box_on_the_grid_stays(rounded: BoundingBox, plain: BoundingBox, grid: Grid) {
+  require rounded.is_rounded_from(plain, grid)
+  require grid.has_line(plain.south), grid.has_line(plain.north)
+  require grid.has_line(plain.west), grid.has_line(plain.east)
+
+  claim rounded == plain
 }

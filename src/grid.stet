@@ -31,9 +31,14 @@ pub fn Grid.new(size: Degrees) -> Grid fails BadGrid {
   Grid { size }
 }
 
+pub spec fn Grid.has_line(self, angle: Degrees) -> Bool { angle.units % @size.units == 0 }
+
 // Returns the first line that isn't below an angle.
 internal fn Grid.round_up(self, angle: Degrees) -> Degrees {
   require -540 <= angle <= 540
+
+  claim @has_line(result) and angle <= result < angle + @size
+  claim result.units == angle.units + (-angle.units).floor_mod(@size.units)
 
   Degrees.units(angle.units.round_up(@size.units))
 }
@@ -41,5 +46,19 @@ internal fn Grid.round_up(self, angle: Degrees) -> Degrees {
 internal fn Grid.round_down(self, angle: Degrees) -> Degrees {
   require -540 <= angle <= 540
 
+  claim @has_line(result) and angle - @size < result <= angle
+  claim result.units == angle.units - angle.units.floor_mod(@size.units)
+
   -@round_up(-angle)
+}
+
+// The lines repeat after a full turn, so an angle is as far from one however it's spelled.
+internal proof fn lines_repeat(grid: Grid, units: Int) {
+  claim (units - 360_000_000_000).floor_mod(grid.size.units) == units.floor_mod(grid.size.units)
+}
+
+internal proof fn lines_are_a_size_apart(grid: Grid, a: Degrees, b: Degrees) {
+  require grid.has_line(a), grid.has_line(b)
+
+  claim if a < b { a + grid.size <= b }
 }
