@@ -1,6 +1,6 @@
-// The flight that README.md checks against an area. Keep the two alike.
+// README.md's examples of a flight and an area, and of a grid. Keep the two files alike.
 
-import globe { BoundingBox, Position, Route, Sphere }
+import globe { BoundingBox, Grid, Position, Route, Sphere }
 
 test "checking a flight against an area" {
   flight = Route(Position(35.5494, 139.7798), Position(37.6213, -122.379))
@@ -19,4 +19,22 @@ test "checking a flight against an area" {
   passing = Sphere.earth().nearest(flight, Position(51.878, -176.646))
   expect passing.fraction.round_to(2) == 0.46 and passing.place == flight.at(passing.fraction)
   expect passing.distance.round() == 397_711.0 and passing.side == :left
+}
+
+test "asking for the weather on a grid" {
+  earth = Sphere.earth()
+  heathrow = BoundingBox.at(Position(51.47, -0.4543))
+  expect earth.grow(heathrow, 100e3).north == 52.369320364
+
+  quarters = Grid(0.25)
+  expect earth.grow(heathrow, 100e3, quarters) == BoundingBox(50.5, -2, 52.5, 1)
+
+  flight = Route(Position(35.5494, 139.7798), Position(47.4502, -122.3088))
+  expect flight.bounding_box(quarters) == BoundingBox(35.5, 139.75, 54.5, -122.25)
+
+  // To put a box that you already have on the grid, grow it by 0.
+  expect earth.grow(heathrow, 0.0, quarters) == BoundingBox(51.25, -0.5, 51.5, -0.25)
+
+  // The poles and the date line have to be lines.
+  expect Grid(0.7) fails :does_not_divide_90(_)
 }
