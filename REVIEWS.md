@@ -34,3 +34,45 @@ Each of these is as README.md or NOTES.md says, so none counts as a bug.
 
 The other named gap that was tried is already settled: the average of (30, 40) and
 (-30, -139.999999999) is 14 m from their route's midpoint.
+
+## 2027-01-08, at 86a7a0d
+**One minor bug.** This review looked where the last didn't, also from a separate project.
+
+### Bug: a route that ends at a pole can have a box that's 180° too wide
+- **Input:** `Sphere.earth().route(Position(27.72, 33), Displacement(0.0, 6_925_229.597)).bounding_box()`.
+  That's due north, for the distance to the pole rounded to a millimeter.
+- **Right answer:** (27.72, 33, 90, 33), as `Route(route.start, route.end)` gives. The route goes
+  0.49976 of a step past the pole, and its `end` is the pole. NOTES.md says that such a route "gains
+  no longitudes from its last half step". All of 200,000 sampled places are in that box, including
+  those at the last 100,000 floats up to 1.
+- **What it did:** (27.72, -147, 90, 33). On a grid of 1 that's 11,340 cells, for a route along a line.
+- **How much it matters:** little. No place is lost, and it was only seen from 0.499 to 0.5 of a step
+  past the pole, which is 0.1 µm. Of 179,999 such routes, one from each thousandth of a degree, 20,015
+  end at the pole, and 20 of those have the wide box.
+
+### What else was tried
+The reference was mpmath at 60 digits. All of these were as README.md and NOTES.md say.
+- The widths that the last review left out: 60,000 routes between places that end beside a pole, or
+  all but touch one. None was too narrow, and the most extra was 0.0016°, one step from a pole.
+- 60,000 routes against their own boxes. Each held every sampled place, and was one stretch from 0
+  to 1. A third followed a difference that ends beside a pole, from a start that it wasn't made for.
+- 25,000 routes and boxes on multiples of 5°, which are full of corners, touches and shared edges,
+  against the exact list of stretches. None was missing, added or cut in two.
+- 30,000 nearest places that favor ties, on routes of up to 1e15 laps.
+- 30,000 places, headings and carried headings, at fractions from -3 to 4.
+- Exactly 100 turns, and a hair more, on 5,000 radii.
+- 10,000 averages of one place repeated, which were exact, and 10,000 of one among opposite pairs,
+  which were within 2e-14° of it along the surface.
+- Printing, forging a position, a sphere or a grid from outside (it doesn't compile), and `stet release`.
+
+A JavaScript build compiles, but wasn't run.
+
+### For the owner to decide
+Both are within what README.md and NOTES.md allow, so neither counts as a bug.
+1. **A mere touch can be a long stretch,** since its places stay within three steps of the box. From
+   (0, 0) on heading 60 for half a turn, a route touches (30, 0, 40, 180) at one point, but its stretch
+   is 77 m long. On heading 89.999, its touch of (0.001, 0, 40, 180) is 14 km long. So a caller can't
+   tell a touch from a crossing by its length.
+2. **Going just past a pole adds half of all longitudes, without warning.** From (80, 33), the pole is
+   1,111,950.8 m due north. A route of 1,111,951 m has the box (80, -147, 90, 33). That's right, but
+   anyone who rounds the distance up gets it.
