@@ -1,4 +1,4 @@
-import globe { BoundingBox, Degrees, Position, Route }
+import globe { BoundingBox, Degrees, Displacement, Grid, Position, Route, Sphere }
 import random
 import ./helpers { any_place, any_route, degree_sphere, journey, laps, telling_fractions }
 import ./helpers { tokyo_to_san_francisco }
@@ -35,6 +35,43 @@ test "a route that's a hair off a meridian gains nothing from its last half step
 
   // It misses the pole by 2.8e-14 degrees, which is 0.00326° of longitude half a step away.
   expect 33.00325 < box.east < 33.00327
+}
+
+fn on_earth(start: Position, heading: F64, meters: F64) -> Route {
+  Sphere.earth().route(start, Displacement(heading, meters))
+}
+
+// Each of these goes between 0.499 and 0.5 of a step past the pole.
+test "a route that ends at a pole gains nothing from the very end of its last half step" {
+  north = on_earth(Position(27.72, 33), 0.0, 6_925_229.597)
+  expect north.end == Position.north_pole()
+  expect north.bounding_box() == BoundingBox(27.72, 33, 90, 33)
+  expect north.bounding_box(Grid(1)) == BoundingBox(27, 33, 90, 33)
+
+  south = on_earth(Position(-84.928, -120), 180.0, 563_981.447)
+  expect south.end == Position.south_pole()
+  expect south.bounding_box() == BoundingBox(-90, -120, -84.928, -120)
+}
+
+test "a route from the other pole gains nothing from the very end of its last half step" {
+  route = on_earth(Position.north_pole(), 147.0, 20_015_114.44209147)
+  expect route.end == Position.south_pole()
+  expect route.bounding_box() == BoundingBox(-90, 33, 90, 33)
+}
+
+test "a route off a meridian gains nothing from the very end of its last half step" {
+  route = on_earth(Position(27.72, 33), 0.00000000001, 6_925_229.597)
+  expect route.end == Position.north_pole()
+  expect route.bounding_box().west == 33 and 34 < route.bounding_box().east < 34.1
+}
+
+test "a millimeter past a pole adds the far meridian, and a millimeter short of it doesn't" {
+  past = on_earth(Position(27.72, 33), 0.0, 6_925_229.598)
+  expect past.end == Position(89.999999991, -147)
+  expect past.bounding_box() == BoundingBox(27.72, -147, 90, 33)
+
+  short = on_earth(Position(27.72, 33), 0.0, 6_925_229.596)
+  expect short.bounding_box() == BoundingBox(27.72, 33, 89.999999992, 33)
 }
 
 test "a route from pole to pole keeps to one meridian, and takes the opposite one after that" {
