@@ -1,7 +1,7 @@
 import globe { BoundingBox, Degrees, Displacement, Grid, Position, Route, Sphere }
-import random
-import ./helpers { any_place, any_route, degree_sphere, journey, laps, telling_fractions }
-import ./helpers { tokyo_to_san_francisco }
+import random { Rng }
+import ./helpers { any_angle, any_place, any_route, band, degree_sphere, journey, laps }
+import ./helpers { telling_fractions, tokyo_to_san_francisco }
 
 test "a flight's box holds its bulge, whichever way it's flown" {
   flight = tokyo_to_san_francisco()
@@ -208,4 +208,96 @@ test "a route on a heading is as wide as its parts, added up" (seed: u32) {
 
     expect 0 <= route.bounding_box().width() - width <= 0.000_000_001
   }
+}
+
+// Bisects between a number that fails a test and one that passes, for the first that passes.
+fn first_passing(failing: F64, passing: F64, passes: fn(F64) -> Bool) -> F64 {
+  var outside = failing, inside = passing
+  for _ in 0..64 {
+    middle = (outside + inside) / 2.0
+    if passes(middle) { inside = middle } else { outside = middle }
+  }
+
+  inside
+}
+
+// Returns the first length at which a route ends at a pole, coming from one where it doesn't.
+fn length_to_pole(start: Position, heading: F64, off_pole: F64, at_pole: F64) -> F64 {
+  first_passing(off_pole, at_pole, arc => journey(start, heading, arc).end.is_pole())
+}
+
+// Returns a route that's aimed at a pole, or under half a step to its side. It stops anywhere that
+// rounds to the pole, and often at the first or the last length that does.
+fn any_route_to_pole(edit rng: Rng) -> Route {
+  start = any_place(edit rng)
+  (pole, toward) = [(Position.north_pole(), 0.0), (Position.south_pole(), 180.0)][rng.below(2)]
+  away = degree_sphere().distance(start, pole).to_radians()
+  miss = 4.999e-10.to_radians() * [0.0, rng.float(), 1.0 - 0.01 * rng.float()][rng.below(3)]
+  aside = (miss / away.sin()).asin() * F64(2 * rng.below(2) - 1)
+
+  var heading = F64(any_angle(edit rng)), abreast = away.to_degrees()
+  if not start.is_pole() {
+    heading = toward + aside.to_degrees()
+    abreast = (away.sin() * aside.cos()).atan2(away.cos()).to_degrees()
+  }
+
+  // The long way around leads past the other pole first.
+  if rng.below(4) == 0 {
+    heading += 180.0
+    abreast = 360.0 - abreast
+  }
+
+  first = length_to_pole(start, heading, max(abreast - 1e-9, 0.0), abreast)
+  last = length_to_pole(start, heading, abreast + 1e-9, abreast)
+  share = [0.0, 1.0, rng.float(), 1.0 - 0.002 * rng.float()][rng.below(4)]
+  journey(start, heading, first + (last - first) * share)
+}
+
+// Returns a route's places that aren't poles, down to every float around where it reaches the pole
+// that it ends at, and just before its end.
+fn places_before_pole(route: Route) -> List<Position> {
+  arrival = first_passing(0.0, 1.0, fraction => route.at(fraction) == route.end)
+  var fractions = telling_fractions()
+  for i in -256..=256 {
+    fractions.extend([arrival + F64(i).ldexp(-53), 1.0 - F64(i).ldexp(-53)])
+  }
+
+  fractions.retain(fraction => 0.0 <= fraction <= 1.0)
+  fractions.map(fraction => route.at(fraction)).filter(place => not place.is_pole())
+}
+
+test "each side of a route to a pole is within a step of a longitude that it gives" (seed: u32) {
+  var rng = random.new(seed)
+  for _ in 0..20 {
+    route = any_route_to_pole(edit rng)
+    expect route.end.is_pole()
+
+    (box, places) = (route.bounding_box(), places_before_pole(route))
+    expect places.all(place => box.contains(place))
+    if places.is_empty() {
+      expect box.width() == 0
+      continue
+    }
+
+    for side in [box.west, box.east] {
+      beside = BoundingBox(-90, side - 0.000_000_001, 90, side + 0.000_000_001)
+      expect places.any(place => beside.contains(place))
+    }
+  }
+}
+
+// Here the last digit decides whether a place is the pole, so a route can reach it more than once.
+test "a route that only grazes a pole keeps every place that it gives off it" (seed: u32) {
+  var rng = random.new(seed)
+  away = Degrees.units(1 + rng.below(9))
+  start = Position(90 - away, any_angle(edit rng))
+  widest = first_passing(90.0, 0.0, heading => {
+    journey(start, heading, F64(away) * heading.to_radians().cos()).end.is_pole()
+  })
+
+  heading = widest * (1.0 - 0.1.powi(3 + rng.below(12)))
+  abreast = F64(away) * heading.to_radians().cos()
+  route = journey(start, heading, length_to_pole(start, heading, abreast + 1e-9, abreast))
+  box = route.bounding_box()
+  expect places_before_pole(route).all(place => box.contains(place))
 }
