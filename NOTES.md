@@ -20,6 +20,7 @@ None.
 11. With a grid, every edge of a box is a whole multiple of the grid's size.
 12. With a grid, a box's height and its width each differ by less than two grid sizes from what they
     are without one.
+13. A route that ends at a pole gains no longitudes from its last half step.
 
 ## Other rules
 - A latitude past a pole is a spelling, so 100° N is 80° N on the far side.
@@ -60,8 +61,12 @@ None.
   full turn or more goes all the way around, unless it runs along meridians.
 - A route runs along meridians if it starts at a pole, or its heading is exactly 0 or 180. If it
   passes through a pole it uses two opposite ones, and the tie is settled as for joins.
-- A place within half a step of a pole is that pole, so a route that ends there gains no longitudes
-  from its last half step.
+- A place within half a step of a pole is that pole, so rule 13 holds for all of that half step, at
+  either pole, on any heading and from any start.
+- Rule 8 outranks rule 13. If a route misses a pole by all but exactly half a step, rounding can put
+  a place off the pole again just before the route ends there, and the box holds that place. If it
+  also starts within about 0.1° of the pole, there can be too many such places to try. The box then
+  keeps the longitudes of those that weren't tried, which come to under 0.1°.
 - The nearest place is what the route gives at a fraction from 0 to 1, which is exactly 0 or 1 at an
   end. If both ends, several laps or the whole route are equally near to within a step, it's the
   earliest. A place is on neither side within a step of the route's great circle.

@@ -8,13 +8,17 @@ import ./route { Route }
 import ./trig { sin_cos_of_float }
 import ./vector { Vector }
 
-// A place that's this near to a pole is sure to be rounded to it, and so has no longitude.
-const pole_radius = float_step / 2.0 - float_error
-
 // Close to a pole, the last digit of a sine is worth many steps of longitude, and nothing promises
 // that it never dips as its angle rises. That's as if the fraction were off by up to some eight
 // floats either way, so the furthest longitude is among this many before the end.
 const last_fractions = 32
+
+// Rounding moves a place by under half of this share of the arc that leads to it.
+const arc_error = 4e-15
+
+// How many floats are tried where rounding decides whether a place is a pole. Some dozens are
+// usually enough, but a route that only grazes the places that round to it can have millions.
+const most_tries = 100_000
 
 // Returns the box of the path that a route's start, heading and arc describe.
 internal fn around_path(route: Route) -> BoundingBox {
@@ -46,10 +50,11 @@ fn latitudes(route: Route) -> (Degrees, Degrees) {
 // Returns the west and east edges for a route that runs along meridians. It takes a new one each
 // time that it leaves a pole.
 fn meridians(route: Route) -> (Degrees, Degrees) {
+  last_arc = arc_before_final_pole(route)
   var places: List<Position> = [route.start, route.end]
   for pole in [Position.south_pole(), Position.north_pole()] {
     at_pole = route.offset_of(pole).ahead
-    if route.arc <= at_pole + pole_radius { continue }
+    if last_arc <= at_pole { continue }
 
     // A route that starts at a pole may run between two exact meridians.
     east = place_after(route, at_pole + 90.0).longitude()
@@ -82,9 +87,38 @@ fn longitude_covered(route: Route) -> Degrees {
 // through half of all longitudes, though the route gives none of them.
 fn arc_before_final_pole(route: Route) -> F64 {
   if not route.end.is_pole() { return route.arc }
-  pole = route.offset_of(route.end)
-  reach = pole.reach(pole_radius) else return route.arc
-  if (route.arc - pole.ahead).abs() <= reach { pole.ahead - reach } else { route.arc }
+
+  // Only the route's own floats can tell where that part begins. Even after it has reached the
+  // pole, their rounding may put a place off it again.
+  var arc = route.arc
+  for _ in 0..most_tries {
+    earlier = arc.nextafter(0.0)
+    if arc == 0.0 or not place_after(route, earlier).to_position().is_pole() { break }
+    arc = if is_surely_pole(route, earlier) { first_surely_pole(route, earlier) } else { earlier }
+  }
+
+  arc
+}
+
+// Whether the place after an arc would be a pole even if rounding had moved it further out. All the
+// places between two of these are then the pole too.
+fn is_surely_pole(route: Route, arc: F64) -> Bool {
+  place = place_after(route, arc)
+  from_axis = place.x.hypot(place.y) + arc.to_radians() * arc_error
+  Vector { x: from_axis, y: 0.0, z: place.z }.to_position().is_pole()
+}
+
+// Bisects back from an arc that's surely at a pole, to where the route first is. That's less than a
+// step earlier.
+fn first_surely_pole(route: Route, arc: F64) -> F64 {
+  var first = arc, stride = float_step
+  while first > 0.0 and first - stride < first {
+    earlier = max(first - stride, 0.0)
+    if is_surely_pole(route, earlier) { first = earlier }
+    stride /= 2.0
+  }
+
+  first
 }
 
 // Its longitude is measured from the route's start.
