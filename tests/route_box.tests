@@ -90,6 +90,24 @@ test "a route that just misses a pole goes around it on its own side" {
     == BoundingBox(0, 10, 90, -170)
 }
 
+test "a route's box stops at its end's longitude, whichever way it's flown" {
+  (a, b) = (Position(45, 0), Position(-89, 175))
+  route = each(Route(a, b), Route(b, a))
+  expect route.bounding_box() == BoundingBox(-89.911293088, 0, 45, 175)
+  expect route.bounding_box(Grid(1)) == BoundingBox(-90, 0, 45, 175)
+}
+
+test "a westward route's box stops at its end's longitude" {
+  route = Route(Position(29, -93), Position(89, -122))
+  expect route.bounding_box() == BoundingBox(29, -122, 89, -93)
+  expect route.bounding_box(Grid(1)) == BoundingBox(29, -122, 89, -93)
+}
+
+test "a route's box on a fine grid has no column past its end" {
+  route = Route(Position(1.3959, 122.9002), Position(89.7643, 8.1462))
+  expect route.bounding_box(Grid(0.0001)) == BoundingBox(1.3959, 8.1462, 89.786, 122.9002)
+}
+
 // The last place is 2e-15 degrees from the end along the surface, but 98,000 steps east of it.
 test "a box holds a place that rounding puts past the end, and goes no further" {
   route = Route(Position(0, 0), Position(89.999999999, 50))
