@@ -71,6 +71,18 @@ pub proof fn a_shared_box_is_never_cut(a: BoundingBox, b: BoundingBox, inner: Bo
   claim a.intersect(b).any(piece => piece.covers(inner))
 }
 
+// So a flight and the flight home ask for the same columns of a grid.
+pub fn a_shortest_route_has_the_sides_of_its_ends(start: Position, end: Position) -> Bool
+    fails NoSingleRoute {
+  require not start.is_pole(), -89.9 <= end.latitude <= 89.9
+
+  claim if not start.is_opposite(end) { succeeds and result }
+
+  box = Route(start, end).bounding_box()
+  ends = BoundingBox.at(start).join(BoundingBox.at(end))
+  box.west == ends.west and box.east == ends.east
+}
+
 // So a grid loses no place that the box would hold without one.
 pub fn a_grid_rounds_a_grown_box_outward(
   sphere: Sphere,

@@ -212,6 +212,38 @@ test "the sides of a short route's box are at its ends, the narrower way around"
   }
 }
 
+// Floats are least sure of a longitude close to a pole, and least sure of a route's way around if
+// its ends are all but on one meridian or opposite ones.
+test "a shortest route's sides are exactly its ends' longitudes, and lose no place" (seed: u32) {
+  var rng = random.new(seed)
+  fractions = telling_fractions()
+  for _ in 0..20 {
+    start = any_place(edit rng)
+    from_pole = Degrees.units(rng.below(10.pow(rng.below(12)))) + 0.1
+    latitude = (90 - from_pole) * (2 * rng.below(2) - 1)
+    end = Position(latitude, start.longitude + any_angle(edit rng))
+    if start.is_pole() or end == start.opposite() { continue }
+
+    ends = BoundingBox.at(start).join(BoundingBox.at(end))
+    sphere = Sphere(10.0.pow(600.0 * rng.float() - 300.0))
+    for route in [Route(start, end), sphere.route(start, sphere.subtract(end, start))] {
+      box = route.bounding_box()
+      expect (box.west, box.east) == (ends.west, ends.east)
+      for fraction in fractions { expect box.contains(route.at(fraction)) }
+    }
+  }
+}
+
+test "a shortest route's side on the date line is spelled as usual" {
+  (on_line, west_of_it, east_of_it) = (Position(-89, 180), Position(45, 5), Position(45, -5))
+  ending = each(Route(west_of_it, on_line), Route(on_line, west_of_it)).bounding_box()
+  expect (ending.west, ending.east) == (5, 180)
+  starting = each(Route(east_of_it, on_line), Route(on_line, east_of_it)).bounding_box()
+  expect (starting.west, starting.east) == (-180, -5)
+  along = Route(Position(45, 180), on_line).bounding_box()
+  expect (along.west, along.east) == (-180, -180)
+}
+
 test "a route on a heading is as wide as its parts, added up" (seed: u32) {
   var rng = random.new(seed)
   for _ in 0..100 {
