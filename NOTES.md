@@ -21,6 +21,8 @@ None.
 12. With a grid, a box's height and its width each differ by less than two grid sizes from what they
     are without one.
 13. A route that ends at a pole gains no longitudes from its last half step.
+14. The shortest route from a place that isn't a pole, to one that's at least 0.1° from both poles,
+    has those places' longitudes as its box's sides.
 
 ## Other rules
 - A latitude past a pole is a spelling, so 100° N is 80° N on the far side.
@@ -79,8 +81,9 @@ None.
   times a sphere's circumference is never refused for its rounding.
 - A route of no length has the box of just its place. Its nearest place is at 0, on neither side, and
   it's inside a box from 0 to 1 or not at all.
-- A route's box may be three steps too large along the surface, and a stretch may include places that
-  far outside its box. Neither may be too small.
+- Rule 14 also covers the route that follows the difference of those two places from the first.
+- Apart from the sides in rule 14, a route's box may be three steps too large along the surface. A
+  stretch may include places that far outside its box. Neither may be too small.
 - Those three steps are measured where the route reaches that edge. Within about 0.01° of a pole,
   `at` can give a longitude that's many steps past the end's, and the box holds that place. From
   (0, 0) to (89.999999999, 50), the east edge is 50.000097843.

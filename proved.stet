@@ -2,6 +2,7 @@
 
 import ./globe { BadNumber, BoundingBox, Degrees, Grid, Latitude, NoSingleRoute, Position }
 import ./globe { Route, Sphere }
+import ./src/route_box
 
 // Whatever angles name a place, they give that place's one value.
 pub proof fn every_spelling_is_equal(place: Position, latitude: Degrees, longitude: Degrees) {
@@ -71,13 +72,14 @@ pub proof fn a_shared_box_is_never_cut(a: BoundingBox, b: BoundingBox, inner: Bo
   claim a.intersect(b).any(piece => piece.covers(inner))
 }
 
-// So a flight and the flight home ask for the same columns of a grid.
+// So a grid adds no column beyond either end. That the sides lose no place is only tested.
 pub fn a_shortest_route_has_the_sides_of_its_ends(start: Position, end: Position) -> Bool
     fails NoSingleRoute {
   require not start.is_pole(), -89.9 <= end.latitude <= 89.9
 
   claim if not start.is_opposite(end) { succeeds and result }
 
+  proof route_box.a_shortest_route_stays_between_ends(start, end)
   box = Route(start, end).bounding_box()
   ends = BoundingBox.at(start).join(BoundingBox.at(end))
   box.west == ends.west and box.east == ends.east

@@ -86,6 +86,10 @@ pub fn Route.carry(self, heading: F64, fraction: F64 = 1.0) -> Heading fails Bad
 // given.
 pub fn Route.bounding_box(self, grid: Grid? = none) -> BoundingBox {
   claim result.contains(@start) and result.contains(@end)
+  claim if grid is none and route_box.stays_between_ends(self) {
+    ends = BoundingBox.at(@start).join(BoundingBox.at(@end))
+    result.west == ends.west and result.east == ends.east
+  }
 
   // The end is exact, so close to a pole its longitude needn't be the one that the floats lead to.
   route_box.around_path(self).join(BoundingBox.at(@start)).join(BoundingBox.at(@end)).on_grid(grid)

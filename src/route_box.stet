@@ -20,12 +20,21 @@ const arc_error = 4e-15
 // usually enough, but a route that only grazes the places that round to it can have millions.
 const most_tries = 100_000
 
+// Up to this latitude, float error and `same_arc` together are under half a step of longitude.
+const steady_latitude: Degrees = 89.9
+
+// Turning an arc of up to half a turn into a distance, and back, changes it by less than this.
+const same_arc = 2e-13
+
 // Returns the box of the path that a route's start, heading and arc describe.
 internal fn around_path(route: Route) -> BoundingBox {
   (south, north) = latitudes(route)
   eastward = sin_cos_of_float(route.start_heading).sin
   longitude = route.start.longitude
-  (west, east) = if route.start.is_pole() or eastward == 0.0 {
+  (west, east) = if stays_between_ends(route) {
+    ends = BoundingBox.at(route.start).join(BoundingBox.at(route.end))
+    (ends.west, ends.east)
+  } else if route.start.is_pole() or eastward == 0.0 {
     meridians(route)
   } else if eastward > 0.0 {
     (longitude, longitude + longitude_covered(route))
@@ -45,6 +54,23 @@ fn latitudes(route: Route) -> (Degrees, Degrees) {
   south = if south_pole.ahead <= route.arc { south_pole.left.abs() - 90.0 } else { end }
   north = if north_pole.ahead <= route.arc { 90.0 - north_pole.left.abs() } else { end }
   (round_down(min(start, south)), round_up(max(start, north)))
+}
+
+// Whether the route is sure to give no longitude beyond those of its ends. That's so if it's the
+// shortest way to an exact place that isn't too near a pole. Another route may stop half a step
+// from its end, where the places just before it can be rounded the other way.
+internal fn stays_between_ends(route: Route) -> Bool {
+  if route.start.is_pole() or route.end.latitude.abs() > steady_latitude { return false }
+  shortest = Route(route.start, route.end) catch _ { return false }
+  if (route.arc - shortest.arc).abs() > same_arc { return false }
+  route.start_heading == shortest.start_heading
+}
+
+// It's `pub` for proved.stet.
+pub proof fn a_shortest_route_stays_between_ends(start: Position, end: Position) {
+  require not start.is_pole(), -89.9 <= end.latitude <= 89.9
+
+  claim if Route(start, end) returns route { stays_between_ends(route) }
 }
 
 // Returns the west and east edges for a route that runs along meridians. It takes a new one each
