@@ -76,11 +76,10 @@ pub proof fn a_shortest_route_stays_between_ends(start: Position, end: Position)
 // Returns the west and east edges for a route that runs along meridians. It takes a new one each
 // time that it leaves a pole.
 fn meridians(route: Route) -> (Degrees, Degrees) {
-  last_arc = arc_before_final_pole(route)
   var places: List<Position> = [route.start, route.end]
   for pole in [Position.south_pole(), Position.north_pole()] {
     at_pole = route.offset_of(pole).ahead
-    if last_arc <= at_pole { continue }
+    if arc_before_final_pole(route, least: at_pole) <= at_pole { continue }
 
     // A route that starts at a pole may run between two exact meridians.
     east = place_after(route, at_pole + 90.0).longitude()
@@ -110,8 +109,9 @@ fn longitude_covered(route: Route) -> Degrees {
 }
 
 // Returns the route's arc, without any last part that's rounded to a pole. That part can swing
-// through half of all longitudes, though the route gives none of them.
-fn arc_before_final_pole(route: Route) -> F64 {
+// through half of all longitudes, though the route gives none of them. It looks no further back
+// than `least`.
+fn arc_before_final_pole(route: Route, least: F64 = 0.0) -> F64 {
   if not route.end.is_pole() { return route.arc }
 
   // Only the route's own floats can tell where that part begins. Even after it has reached the
@@ -119,8 +119,12 @@ fn arc_before_final_pole(route: Route) -> F64 {
   var arc = route.arc
   for _ in 0..most_tries {
     earlier = arc.nextafter(0.0)
-    if arc == 0.0 or not place_after(route, earlier).to_position().is_pole() { break }
-    arc = if is_surely_pole(route, earlier) { first_surely_pole(route, earlier) } else { earlier }
+    if arc <= least or not place_after(route, earlier).to_position().is_pole() { break }
+    arc = if is_surely_pole(route, earlier) {
+      first_surely_pole(route, earlier, least)
+    } else {
+      earlier
+    }
   }
 
   arc
@@ -134,12 +138,12 @@ fn is_surely_pole(route: Route, arc: F64) -> Bool {
   Vector { x: from_axis, y: 0.0, z: place.z }.to_position().is_pole()
 }
 
-// Bisects back from an arc that's surely at a pole, to where the route first is. That's less than a
-// step earlier.
-fn first_surely_pole(route: Route, arc: F64) -> F64 {
+// Bisects back from an arc that's surely at a pole, to where the route first is. That's at most a
+// step earlier, and no earlier than `least`.
+fn first_surely_pole(route: Route, arc: F64, least: F64) -> F64 {
   var first = arc, stride = float_step
-  while first > 0.0 and first - stride < first {
-    earlier = max(first - stride, 0.0)
+  while first > least and first - stride < first {
+    earlier = max(first - stride, least)
     if is_surely_pole(route, earlier) { first = earlier }
     stride /= 2.0
   }
