@@ -8,7 +8,10 @@ expect average([Position(80, 0), Position(80, 120), Position(80, -120)]) == Posi
 // The latitude is atan(1 / sqrt(2)).
 expect average([Position(0, 0), Position(0, 90), Position(90, 0)]) == Position(35.264389683, 45)
 
-test "nothing has no average" { expect average(List<Position>()) fails :empty }
+test "nothing has no average" {
+  expect average(List<Position>()) fails :empty
+  expect average(List<Position>()) fails problem and "{problem}" == "there's nothing to average"
+}
 
 test "positions that balance have no average" (place: Position) {
   expect average([place, place.opposite()]) fails :balanced
@@ -19,6 +22,14 @@ test "positions that balance have no average" (place: Position) {
 
 test "positions that are one step from balancing have one" {
   expect average([Position(0, 0), Position(0.000000001, 180)]).latitude > 89.999
+}
+
+test "near the poles, two places can have a route but no average" {
+  (a, b) = (Position(89.9, 0), Position(-89.9, 179.999999998))
+  expect Route(a, b).at(0.5) == Position(0, 89.999999999)
+  expect average([a, b]) fails problem
+    and "{problem}"
+      == "the positions are balanced around the center, so they have no single average"
 }
 
 test "the limit for balance is on the center of mass, however many positions there are" {

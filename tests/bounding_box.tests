@@ -51,3 +51,8 @@ test "latitudes have to be in order and in range" {
   expect BoundingBox(0, 0, 91, 1) fails BadLatitudes { .. }
   expect BoundingBox(-91, 0, 0, 1) fails BadLatitudes { .. }
 }
+
+test "refused latitudes say why" {
+  expect BoundingBox(10, 0, 5, 1) fails problem
+    and "{problem}" == "a box needs -90 <= south <= north <= 90, but got 10 and 5"
+}

@@ -63,6 +63,11 @@ test "subtracting undoes adding" (seed: u32) {
 expect Displacement(30.0, 2.0).scaled(1.5) == Displacement(30.0, 3.0)
 expect Displacement(30.0, 2.0).scaled(-1.0) == Displacement(210.0, 2.0)
 
+test "scaling by 0 keeps the heading" {
+  scaled = Displacement(30.0, 2.0).scaled(0.0)
+  expect scaled.distance == 0.0 and scaled.heading == 30.0
+}
+
 test "halfway between 350 and 10 is north" {
   (a, b) = (Displacement(350.0, 1.0), Displacement(10.0, 1.0))
   halfway = each(a.interpolate(b, 0.5), Displacement.average([a, b]))

@@ -65,6 +65,8 @@ test "every float just short of half a turn covers the sphere" {
 test "a distance to grow by has to be usable" {
   box = BoundingBox(0, 0, 1, 1)
   expect Sphere.earth().grow(box, -1.0) fails :negative_distance
+  expect Sphere.earth().grow(box, -1.0) fails problem
+    and "{problem}" == "a box can't grow by a negative distance"
   expect Sphere.earth().grow(box, each(F64.nan(), F64.infinity())) fails :not_finite
 }
 

@@ -68,6 +68,14 @@ test "of several laps, the first is taken" {
   expect summary(route, Position(5, -1)).0.is_near(359.0 / 900.0, 1e-15)
 }
 
+test "a route that leads away and comes back has to get over a step nearer to beat its start" {
+  lap = laps(Position(0, 0), 90.0, 1.0)
+  found = Sphere.earth().nearest(lap, Position(0, -0.000000005))
+  expect 0.99999999998 < found.fraction < 0.99999999999
+  expect found.distance == 0.0 and found.side == :neither
+  expect Sphere.earth().nearest(lap, Position(0, -0.000000001)).fraction == 0.0
+}
+
 test "a route of any length has a nearest place" {
   route = journey(Position(0, 0), 90.0, each(36_360.0, 1e20, 1e308))
   expect Sphere.earth().nearest(route, Position(5, -90)).place == Position(0, -90)

@@ -117,6 +117,15 @@ test "a box holds a place that rounding puts past the end, and goes no further" 
   expect route.bounding_box().east - last.longitude <= 0.000_000_001
 }
 
+// So a shortest route that ends this close to a pole can't take its sides from its ends.
+test "a box holds a place that's a step past an end 0.001° from a pole" {
+  route = Route(Position(10, 0), Position(89.999, 90))
+  last = route.at(1.0.nextafter(0.0))
+  expect last == Position(89.999, 90.000000001)
+  expect route.bounding_box() == BoundingBox(10, 0, 89.999, 90.000000001)
+  expect route.bounding_box().contains(last)
+}
+
 test "a box follows the route's own way around" {
   expect laps(Position(0, 100), 90.0, 0.75).bounding_box() == BoundingBox(0, 100, 0, 10)
   expect laps(Position(0, 100), 270.0, 0.75).bounding_box() == BoundingBox(0, -170, 0, 100)

@@ -37,6 +37,17 @@ test "a radius has to be usable" {
   expect Sphere(F64.max_value()) fails :overflow
 }
 
+test "a refused radius says why" {
+  (radius, message) = each(
+    (F64.nan(), "a number is infinite or NaN"),
+    (0.0, "a radius has to be above zero"),
+    (1e-310, "a radius is too small for a float to hold its distances"),
+    (1e308, "a result is too large for a float"),
+  )
+
+  expect Sphere(radius) fails problem and "{problem}" == message
+}
+
 test "subtracting matches a reference" {
   for known in known_routes {
     displacement = Sphere.earth().subtract(known.end, known.start)
@@ -76,6 +87,14 @@ test "differences tell apart two places that have the same heading and distance"
   b = earth.subtract(Position(89.99999, 7.000000001), start)
   expect a.heading == b.heading and a.distance == b.distance
   expect a != b
+}
+
+test "scaling a difference drops its correction, and interpolating at 0 keeps it" {
+  difference = Sphere.earth().subtract(Position(89.99999, 7), Position(10, 20))
+  rebuilt = Displacement(difference.heading, difference.distance)
+  expect difference != rebuilt
+  expect difference.scaled(1.0) == rebuilt
+  expect difference.interpolate(rebuilt, 0.0) == difference
 }
 
 // Each power of ten is as likely, from a step up to 10° away.

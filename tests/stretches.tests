@@ -55,6 +55,15 @@ test "a route that grazes an edge or a corner touches the box" {
     == [(0.5, 0.5)]
 }
 
+test "a mere touch can be a stretch that's kilometers long" {
+  route = laps(Position(0, 0), 89.999, 0.5)
+  [touch] = route.stretches_inside(BoundingBox(0.001, 0, 40, 180)) else panic("there's one stretch")
+  expect (touch.enter.round_to(5), touch.leave.round_to(5)) == (0.49965, 0.50035)
+
+  meters = Sphere.earth().distance(route.at(touch.enter), route.at(touch.leave))
+  expect (meters / 1000.0).round() == 14.0
+}
+
 test "a thin box isn't met on the far side of the sphere" {
   expect rounded(laps(Position(0, 0), 90.0, 1.0), BoundingBox(-90, 90, 90, 90)) == [(0.25, 0.25)]
   expect Route(Position(-80, 0), Position(80, 0))
