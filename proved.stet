@@ -2,7 +2,7 @@
 
 import ./globe { BadNumber, BoundingBox, Degrees, Grid, Latitude, NoSingleRoute, Position }
 import ./globe { Route, Sphere }
-import ./src/route_box
+import ./src/shortest
 
 // Whatever angles name a place, they give that place's one value.
 pub proof fn every_spelling_is_equal(place: Position, latitude: Degrees, longitude: Degrees) {
@@ -79,7 +79,7 @@ pub fn a_shortest_route_has_the_sides_of_its_ends(start: Position, end: Position
 
   claim if not start.is_opposite(end) { succeeds and result }
 
-  proof route_box.a_shortest_route_stays_between_ends(start, end)
+  proof shortest.a_shortest_route_stays_between_ends(start, end)
   box = Route(start, end).bounding_box()
   ends = BoundingBox.at(start).join(BoundingBox.at(end))
   box.west == ends.west and box.east == ends.east

@@ -7,7 +7,9 @@ import ./grid { Grid }
 import ./numbers { BadNumber, check_finite, checked }
 import ./position { Position }
 import ./route_box
+import ./shortest
 import ./stretches { Stretch, TooManyTurns }
+import ./vector { Vector }
 
 // How much of a route is behind, from 0 at its start to 1 at its end.
 pub type Fraction = F64 where 0.0 <= it <= 1.0
@@ -86,7 +88,7 @@ pub fn Route.carry(self, heading: F64, fraction: F64 = 1.0) -> Heading fails Bad
 // given.
 pub fn Route.bounding_box(self, grid: Grid? = none) -> BoundingBox {
   claim result.contains(@start) and result.contains(@end)
-  claim if grid is none and route_box.stays_between_ends(self) {
+  claim if grid is none and shortest.stays_between_ends(self) {
     ends = BoundingBox.at(@start).join(BoundingBox.at(@end))
     result.west == ends.west and result.east == ends.east
   }
@@ -110,6 +112,12 @@ pub fn Route.stretches_inside(self, box: BoundingBox) -> List<Stretch> fails Too
 
 internal fn Route.offset_of(self, place: Position) -> Offset {
   great_circle.offset_of(place, @start, @start_heading)
+}
+
+// Returns where the route is after an arc, before that's rounded to a place. Its longitude is
+// measured from the route's start.
+internal fn Route.vector_after(self, arc: F64) -> Vector {
+  great_circle.unrounded_destination(@start.latitude, @start_heading, arc)
 }
 
 fn Route.arc_to(self, fraction: F64) -> F64 {
