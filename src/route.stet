@@ -93,8 +93,7 @@ pub fn Route.bounding_box(self, grid: Grid? = none) -> BoundingBox {
     result.west == ends.west and result.east == ends.east
   }
 
-  // The end is exact, so close to a pole its longitude needn't be the one that the floats lead to.
-  route_box.around_path(self).join(BoundingBox.at(@start)).join(BoundingBox.at(@end)).on_grid(grid)
+  route_box.around(self).on_grid(grid)
 }
 
 // Returns where the route is inside a box or on its edge, in order of travel and on every lap. The

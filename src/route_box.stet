@@ -8,15 +8,25 @@ import ./route { Route }
 import ./shortest
 import ./trig { sin_cos_of_float }
 
+// Returns the smallest box that holds all of a route.
+internal fn around(route: Route) -> BoundingBox {
+  path = if shortest.stays_between_ends(route) { latitudes_only(route) } else { around_path(route) }
+
+  // The ends are exact, so they give a shortest route its sides. Any other needs them too, since
+  // close to a pole its end's longitude needn't be the one that the floats lead to.
+  path.join(BoundingBox.at(route.start)).join(BoundingBox.at(route.end))
+}
+
+// Returns the route's latitudes, as a box with no width on its start's meridian.
+fn latitudes_only(route: Route) -> BoundingBox {
+  with_sides(route, route.start.longitude, route.start.longitude)
+}
+
 // Returns the box of the path that a route's start, heading and arc describe.
-internal fn around_path(route: Route) -> BoundingBox {
-  (south, north) = latitudes(route)
+fn around_path(route: Route) -> BoundingBox {
   eastward = sin_cos_of_float(route.start_heading).sin
   longitude = route.start.longitude
-  (west, east) = if shortest.stays_between_ends(route) {
-    ends = BoundingBox.at(route.start).join(BoundingBox.at(route.end))
-    (ends.west, ends.east)
-  } else if route.start.is_pole() or eastward == 0.0 {
+  (west, east) = if route.start.is_pole() or eastward == 0.0 {
     meridians(route)
   } else if eastward > 0.0 {
     (longitude, longitude + longitude_covered(route))
@@ -24,6 +34,12 @@ internal fn around_path(route: Route) -> BoundingBox {
     (longitude - longitude_covered(route), longitude)
   }
 
+  with_sides(route, west, east)
+}
+
+// Returns the box that has the route's latitudes, and these sides.
+fn with_sides(route: Route, west: Degrees, east: Degrees) -> BoundingBox {
+  (south, north) = latitudes(route)
   BoundingBox(south, west, north, east) catch _ { panic("latitudes are from -90 to 90") }
 }
 
