@@ -4,14 +4,23 @@ import ./angles { float_step }
 import ./route { Route }
 import ./vector { Vector }
 
+// Returns the route's arc, without any last part that's rounded to a pole. That part can swing
+// through half of all longitudes, though the route gives none of them.
+internal fn arc_before(route: Route) -> F64 { search_back(route, least: 0.0) }
+
+// Whether the route gives a place that isn't a pole after an arc. This is much quicker than
+// comparing with `arc_before`, since it doesn't search any of the route before that arc.
+internal fn is_off_pole_after(route: Route, arc: F64) -> Bool {
+  search_back(route, least: arc) > arc
+}
+
 // How many floats are tried where rounding decides whether a place is a pole. Some dozens are
 // usually enough, but a route that only grazes the places that round to it can have millions.
 const most_tries = 100_000
 
-// Returns the route's arc, without any last part that's rounded to a pole. That part can swing
-// through half of all longitudes, though the route gives none of them. It looks no further back
-// than `least`.
-internal fn arc_before(route: Route, least: F64 = 0.0) -> F64 {
+// Goes back from the route's end for as long as it's at a pole, but no further than an arc of
+// `least`. Returns the arc that it stopped at.
+fn search_back(route: Route, least: F64) -> F64 {
   if not route.end.is_pole() { return route.arc }
 
   // Only the route's own floats can tell where that part begins. Even after it has reached the
@@ -38,7 +47,11 @@ const arc_error = 4e-15
 fn is_surely_pole(route: Route, arc: F64) -> Bool {
   place = route.vector_after(arc)
   from_axis = place.x.hypot(place.y) + arc.to_radians() * arc_error
-  Vector { x: from_axis, y: 0.0, z: place.z }.to_position().is_pole()
+
+  // This vector is made up, just to ask how it would be rounded, by the code that rounds the
+  // route's own places. Only its latitude matters, so it's put on the prime meridian.
+  moved_out = Vector { x: from_axis, y: 0.0, z: place.z }
+  moved_out.to_position().is_pole()
 }
 
 // Bisects back from an arc that's surely at a pole, to where the route first is. That's at most a

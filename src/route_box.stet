@@ -60,7 +60,7 @@ fn meridians(route: Route) -> (Degrees, Degrees) {
   var places: List<Position> = [route.start, route.end]
   for pole in [Position.south_pole(), Position.north_pole()] {
     at_pole = route.offset_of(pole).ahead
-    if final_pole.arc_before(route, least: at_pole) <= at_pole { continue }
+    if not final_pole.is_off_pole_after(route, at_pole) { continue }
 
     // A route that starts at a pole may run between two exact meridians.
     east = route.vector_after(at_pole + 90.0).longitude()
