@@ -42,8 +42,9 @@ internal fn from_float(degrees: F64) -> Degrees {
   wrapped
 }
 
-// Returns the least exact angle that's above a float, which has to be from 0 up to 180.
-internal fn next_above(degrees: F64) -> Degrees {
+// Returns the least exact angle that's above a float, which has to be from 0 up to 180. One that's
+// already exact still goes up by a step.
+internal fn strictly_above(degrees: F64) -> Degrees {
   claim 0 < result <= 180
   claim degrees * 1e9 * (1.0 - 1e-15) <= F64(result.units) <= degrees * 1e9 + 1.001
 
@@ -53,14 +54,17 @@ internal fn next_above(degrees: F64) -> Degrees {
 }
 
 // Rounds up an angle that was worked out in floats, unless only their error puts it above an exact
-// one. Either way, no float within that error has a greater angle as its nearest.
-internal fn round_up(degrees: F64) -> Degrees {
+// one. So the result can be up to `float_error` less than it was given. Either way, no float within
+// that error has a greater angle as its nearest.
+internal fn round_up_ignoring_error(degrees: F64) -> Degrees {
   claim -360 <= result <= 360
 
   units = ((degrees - float_error) * 1e9).ceil().to_int(-full_turn.units, full_turn.units)
   Degrees.units(units else panic("the angle is within a turn"))
 }
 
-internal fn round_down(degrees: F64) -> Degrees { -round_up(-degrees) }
+internal fn round_down_ignoring_error(degrees: F64) -> Degrees {
+  -round_up_ignoring_error(-degrees)
+}
 
 internal fn show(angle: Degrees) -> Text { angle.text().without_trailing_zeros() }

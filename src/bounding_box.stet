@@ -239,13 +239,17 @@ internal fn BoundingBox.on_grid(self, grid: Grid?) -> BoundingBox {
   lines = grid else return self
 
   // The east edge is left unwrapped, so that sides which meet or pass go all the way around.
-  (west, east) = (lines.round_down(@west), lines.round_up(@west + @width()))
+  (west, east) = (lines.line_at_or_below(@west), lines.line_at_or_above(@west + @width()))
   proof lines_repeat(lines, -@east.units)
 
   // The west edge stops at the date line, and the sides never leave a gap of less than a size.
   proof lines_are_a_size_apart(lines, west, -180)
   proof lines_are_a_size_apart(lines, east - 360, west)
-  from_span(lines.round_down(@south), lines.round_up(@north), Span.between(west, east))
+  from_span(
+    lines.line_at_or_below(@south),
+    lines.line_at_or_above(@north),
+    Span.between(west, east),
+  )
 }
 
 // Whether every edge is on a line, less than a grid size beyond the original's. The box only goes

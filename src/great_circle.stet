@@ -110,5 +110,5 @@ internal fn longitude_reach(latitude: Latitude, arc: Degrees) -> Degrees {
 
   // This is asin(sin(arc) / cos(latitude)), in a form that keeps its digits close to 90.
   adjacent = (sin_cos(latitude + arc).cos * sin_cos(latitude - arc).cos).sqrt()
-  angles.next_above(atan2(sin_cos(arc).sin, adjacent))
+  angles.strictly_above(atan2(sin_cos(arc).sin, adjacent))
 }

@@ -33,8 +33,7 @@ pub fn Grid.new(size: Degrees) -> Grid fails BadGrid {
 
 pub spec fn Grid.has_line(self, angle: Degrees) -> Bool { angle.units % @size.units == 0 }
 
-// Returns the first line that isn't below an angle.
-internal fn Grid.round_up(self, angle: Degrees) -> Degrees {
+internal fn Grid.line_at_or_above(self, angle: Degrees) -> Degrees {
   require -540 <= angle <= 540
 
   claim @has_line(result) and angle <= result < angle + @size
@@ -43,13 +42,13 @@ internal fn Grid.round_up(self, angle: Degrees) -> Degrees {
   Degrees.units(angle.units.round_up(@size.units))
 }
 
-internal fn Grid.round_down(self, angle: Degrees) -> Degrees {
+internal fn Grid.line_at_or_below(self, angle: Degrees) -> Degrees {
   require -540 <= angle <= 540
 
   claim @has_line(result) and angle - @size < result <= angle
   claim result.units == angle.units - angle.units.floor_mod(@size.units)
 
-  -@round_up(-angle)
+  -@line_at_or_above(-angle)
 }
 
 // The lines repeat after a full turn, so an angle is as far from one however it's spelled.

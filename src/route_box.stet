@@ -1,6 +1,6 @@
 // Finding the edges of a route's box.
 
-import ./angles { Degrees, float_error, round_down, round_up }
+import ./angles { Degrees, float_error, round_down_ignoring_error, round_up_ignoring_error }
 import ./bounding_box { BoundingBox }
 import ./final_pole
 import ./position { Position }
@@ -51,7 +51,7 @@ fn latitudes(route: Route) -> (Degrees, Degrees) {
   north_pole = route.offset_of(Position.north_pole())
   south = if south_pole.ahead <= route.arc { south_pole.left.abs() - 90.0 } else { end }
   north = if north_pole.ahead <= route.arc { 90.0 - north_pole.left.abs() } else { end }
-  (round_down(min(start, south)), round_up(max(start, north)))
+  (round_down_ignoring_error(min(start, south)), round_up_ignoring_error(max(start, north)))
 }
 
 // Returns the west and east edges for a route that runs along meridians. It takes a new one each
@@ -64,8 +64,8 @@ fn meridians(route: Route) -> (Degrees, Degrees) {
 
     // A route that starts at a pole may run between two exact meridians.
     east = route.vector_after(at_pole + 90.0).longitude()
-    places.push(Position(0, route.start.longitude + round_down(east)))
-    places.push(Position(0, route.start.longitude + round_up(east)))
+    places.push(Position(0, route.start.longitude + round_down_ignoring_error(east)))
+    places.push(Position(0, route.start.longitude + round_up_ignoring_error(east)))
   }
 
   box = BoundingBox.around(places) else panic("there are places")
@@ -91,5 +91,5 @@ fn longitude_covered(route: Route) -> Degrees {
     furthest = max(furthest, if arc <= 180.0 { away } else { 360.0 - away })
   }
 
-  round_up(furthest)
+  round_up_ignoring_error(furthest)
 }

@@ -8,13 +8,14 @@ import ./route { Route }
 const same_arc = 2e-13
 
 // Up to this latitude, float error and `same_arc` together are under half a step of longitude.
-const steady_latitude: Degrees = 89.9
+const max_latitude_for_exact_sides: Degrees = 89.9
 
 // Whether the route is sure to give no longitude beyond those of its ends. That's so if it's the
 // shortest way to an exact place that isn't too near a pole. Another route may stop half a step
 // from its end, where the places just before it can be rounded the other way.
 internal fn stays_between_ends(route: Route) -> Bool {
-  if route.start.is_pole() or route.end.latitude.abs() > steady_latitude { return false }
+  if route.start.is_pole() { return false }
+  if route.end.latitude.abs() > max_latitude_for_exact_sides { return false }
   direct = Route(route.start, route.end) catch _ { return false }
   if (route.arc - direct.arc).abs() > same_arc { return false }
   route.start_heading == direct.start_heading

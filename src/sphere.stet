@@ -15,10 +15,6 @@ import ./route { NoSingleRoute, Route }
 // of `distance`, so a place that measures as near enough is never left out.
 const rounding_allowance = 1.0 + 1e-14
 
-// Up to this latitude, a step of longitude is some hundred times longer than the rounding error of
-// a displacement, so its floats alone lead to the right place.
-const polar_latitude: Degrees = 89
-
 // Distances are in the same unit as the radius.
 pub type Sphere { pub readonly radius: F64 }
   claim @radius >= F64.smallest_normal() and @radius.is_finite()
@@ -49,6 +45,10 @@ pub fn Sphere.distance(self, a: Position, b: Position) -> F64 {
   @length_of(great_circle.arc_between(a, b))
 }
 
+// Up to this latitude, a step of longitude is some hundred times longer than the rounding error of
+// a displacement, so its floats alone lead to the right place.
+const max_latitude_without_correction: Degrees = 89
+
 // Returns `end` minus `start`, which is the displacement that leads from `start` to `end` by the
 // shortest way. From a place to itself, that's a distance of 0 on heading 0.
 pub fn Sphere.subtract(self, end: Position, start: Position) -> Displacement fails NoSingleRoute {
@@ -59,7 +59,7 @@ pub fn Sphere.subtract(self, end: Position, start: Position) -> Displacement fai
     panic("a distance is less than the circumference, which is finite")
   }
 
-  if end.latitude.abs() <= polar_latitude { return rounded }
+  if end.latitude.abs() <= max_latitude_without_correction { return rounded }
   reached = @add(start, rounded) catch _ { panic("the shortest way is at most about half a turn") }
   rounded.aimed_at(end, reached)
 }
@@ -113,11 +113,11 @@ pub fn Sphere.grow(self, box: BoundingBox, distance: F64, grid: Grid? = none) ->
   if distance < 0.0 { fail :negative_distance }
   if distance == 0.0 { return box.on_grid(grid) }
 
-  box.grown(round_outward((distance / @radius).to_degrees())).on_grid(grid)
+  box.grown(arc_to_grow_by((distance / @radius).to_degrees())).on_grid(grid)
 }
 
 // Returns the exact arc that a box grows by. Half a turn reaches everywhere.
-fn round_outward(arc: F64) -> Degrees {
+fn arc_to_grow_by(arc: F64) -> Degrees {
   proved require arc >= 0.0
 
   claim 0 < result <= 180
@@ -125,7 +125,7 @@ fn round_outward(arc: F64) -> Degrees {
   claim arc >= 180.0 or F64(result.units) <= arc * 1e9 + 1.01
 
   stretched = arc * rounding_allowance
-  if arc >= 180.0 or stretched >= 180.0 { 180 } else { angles.next_above(stretched) }
+  if arc >= 180.0 or stretched >= 180.0 { 180 } else { angles.strictly_above(stretched) }
 }
 
 fn Sphere.arc_of(self, distance: F64) -> F64 { checked((distance / @radius).to_degrees()) }
