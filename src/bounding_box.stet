@@ -1,5 +1,7 @@
 // Boxes whose edges are parallels and meridians.
 
+part box_growing, box_on_grid
+
 import ./angles { Degrees, Latitude, Longitude, show, step }
 import ./great_circle
 import ./grid { Grid, lines_are_a_size_apart, lines_repeat }
@@ -33,6 +35,15 @@ pub BadLatitudes is Shown {
   fn text(self) -> Text {
     "a box needs -90 <= south <= north <= 90, but got {show(@south)} and {show(@north)}"
   }
+}
+
+// What two edges mean, however they're spelled: going east from `west`, one comes to this longitude
+// no later than to `east`'s meridian, or else `east` is a whole turn or more ahead.
+pub spec fn is_passed_going_east(longitude: Degrees, west: Degrees, east: Degrees) -> Bool {
+  turn = 360_000_000_000
+  ahead = east.units - west.units
+
+  ahead >= turn or (longitude.units - west.units).floor_mod(turn) <= ahead.floor_mod(turn)
 }
 
 // The box goes east from `west`, so 170 to -170 and 170 to 190 both cross the date line. It goes
@@ -127,6 +138,24 @@ pub fn BoundingBox.width(self) -> Width {
 // it doesn't count.
 pub fn BoundingBox.crosses_date_line(self) -> Bool { @east < @west }
 
+// What four edges mean, for longitudes from -180 to 180.
+pub spec fn is_within(
+  place: Position,
+  south: Degrees,
+  west: Degrees,
+  north: Degrees,
+  east: Degrees,
+) -> Bool {
+  longitude = place.longitude
+  is_between = if west <= east {
+    west <= longitude <= east or (longitude == -180 and east == 180)
+  } else {
+    longitude >= west or longitude <= east
+  }
+
+  south <= place.latitude <= north and (place.is_pole() or is_between)
+}
+
 pub fn BoundingBox.contains(self, place: Position) -> Bool {
   claim result == is_within(place, @south, @west, @north, @east)
 
@@ -210,126 +239,4 @@ pub fn BoundingBox.intersect(self, other: BoundingBox) -> List<BoundingBox> {
   if south == -90 { poles.push(BoundingBox.at(Position.south_pole())) }
   if north == 90 { poles.push(BoundingBox.at(Position.north_pole())) }
   poles
-}
-
-// Returns the smallest box that holds every place within an arc of this one.
-internal fn BoundingBox.grown(self, arc: Degrees) -> BoundingBox {
-  require 0 < arc <= 180
-
-  claim result.covers(self)
-  claim result.south == max(@south - arc, -90) and result.north == min(@north + arc, 90)
-  claim result.is_ring_if_at_pole() and result.is_wider_to_match(self)
-
-  south = @south - arc
-  north = @north + arc
-  if south <= -90 or north >= 90 {
-    return from_span(max(south, -90), min(north, 90), Span.full())
-  }
-
-  // Meridians are closest together on the edge that's nearer to a pole.
-  margin = great_circle.longitude_reach(max(-@south, @north), arc)
-  from_span(south, north, @longitudes().widened(margin))
-}
-
-// Rounds each edge outward to a line of the grid, if there is one.
-internal fn BoundingBox.on_grid(self, grid: Grid?) -> BoundingBox {
-  claim result.covers(self)
-  claim if grid is some(given) { result.is_rounded_from(self, given) } else { result == self }
-
-  lines = grid else return self
-
-  // The east edge is left unwrapped, so that sides which meet or pass go all the way around.
-  (west, east) = (lines.line_at_or_below(@west), lines.line_at_or_above(@west + @width()))
-  proof lines_repeat(lines, -@east.units)
-
-  // The west edge stops at the date line, and the sides never leave a gap of less than a size.
-  proof lines_are_a_size_apart(lines, west, -180)
-  proof lines_are_a_size_apart(lines, east - 360, west)
-  from_span(
-    lines.line_at_or_below(@south),
-    lines.line_at_or_above(@north),
-    Span.between(west, east),
-  )
-}
-
-// Whether every edge is on a line, less than a grid size beyond the original's. The box only goes
-// all the way around if that would bring its sides together.
-pub spec fn BoundingBox.is_rounded_from(self, original: BoundingBox, grid: Grid) -> Bool {
-  size = grid.size.units
-  westward = original.west.units.floor_mod(size)
-  eastward = (-original.east.units).floor_mod(size)
-
-  grid.has_line(@south)
-    and grid.has_line(@west)
-    and grid.has_line(@north)
-    and grid.has_line(@east)
-    and 0 <= original.south - @south < grid.size
-    and 0 <= @north - original.north < grid.size
-    and @width().units == min(westward + original.width().units + eastward, 360_000_000_000)
-    and (@width() == 360 or @west.units == original.west.units - westward)
-}
-
-// Whether the south and north edges have each moved out by an arc, or else stopped at a pole. They
-// go beyond it by more than a measured arc's rounding error, and by hardly more than a step.
-pub spec fn BoundingBox.is_taller_by(self, original: BoundingBox, arc: F64) -> Bool {
-  southward = F64((original.south - @south).units)
-  northward = F64((@north - original.north).units)
-  least = arc * 1e9 * (1.0 + 5e-15)
-  most = arc * 1e9 + 1.01
-
-  (@south == -90 or southward >= least)
-    and southward <= most
-    and (@north == 90 or northward >= least)
-    and northward <= most
-}
-
-// Whether each side has moved out by as much longitude as fits in the arc that the south edge moved
-// by, taken where the original is nearest to a pole. A box that reaches a pole has no sides.
-pub spec fn BoundingBox.is_wider_to_match(self, original: BoundingBox) -> Bool {
-  if @south == -90 or @north == 90 { return true }
-
-  arc = original.south - @south
-  latitude = max(original.south.abs(), original.north.abs())
-  if not (0 < arc < 90 - latitude) { return false }
-
-  margin = great_circle.longitude_reach(latitude, arc)
-  every longitude: Longitude {
-    is_passed_going_east(longitude, @west, @east) == is_passed_going_east(
-      longitude,
-      original.west - margin,
-      original.west + original.width() + margin,
-    )
-  }
-}
-
-// Whether the box goes all the way around any pole that it reaches.
-pub spec fn BoundingBox.is_ring_if_at_pole(self) -> Bool {
-  if @south == -90 or @north == 90 { @width() == 360 } else { true }
-}
-
-// What four edges mean, for longitudes from -180 to 180.
-pub spec fn is_within(
-  place: Position,
-  south: Degrees,
-  west: Degrees,
-  north: Degrees,
-  east: Degrees,
-) -> Bool {
-  longitude = place.longitude
-  is_between = if west <= east {
-    west <= longitude <= east or (longitude == -180 and east == 180)
-  } else {
-    longitude >= west or longitude <= east
-  }
-
-  south <= place.latitude <= north and (place.is_pole() or is_between)
-}
-
-// What two edges mean, however they're spelled: going east from `west`, one comes to this longitude
-// no later than to `east`'s meridian, or else `east` is a whole turn or more ahead.
-pub spec fn is_passed_going_east(longitude: Degrees, west: Degrees, east: Degrees) -> Bool {
-  turn = 360_000_000_000
-  ahead = east.units - west.units
-
-  ahead >= turn or (longitude.units - west.units).floor_mod(turn) <= ahead.floor_mod(turn)
 }
