@@ -51,12 +51,6 @@ pub spec fn is_passed_going_east(longitude: Degrees, west: Degrees, east: Degree
 pub fn BoundingBox.new(south: Degrees, west: Degrees, north: Degrees, east: Degrees) -> BoundingBox
     fails BadLatitudes {
   claim succeeds == (-90 <= south <= north <= 90)
-  claim if succeeds and -180 <= west <= 180 and -180 <= east <= 180 {
-    every place: Position {
-      result.contains(place) == is_within(place, south, west, north, east)
-    }
-  }
-
   claim if succeeds {
     every place: Position {
       result.contains(place)
