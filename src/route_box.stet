@@ -10,37 +10,15 @@ import ./trig { sin_cos_of_float }
 
 // Returns the smallest box that holds all of a route.
 internal fn around(route: Route) -> BoundingBox {
-  path = if shortest.stays_between_ends(route) { latitudes_only(route) } else { around_path(route) }
-
-  // The ends are exact, so they give a shortest route its sides. Any other needs them too, since
-  // close to a pole its end's longitude needn't be the one that the floats lead to.
-  path.join(BoundingBox.at(route.start)).join(BoundingBox.at(route.end))
-}
-
-// Returns the route's latitudes, as a box with no width on its start's meridian.
-fn latitudes_only(route: Route) -> BoundingBox {
-  with_sides(route, route.start.longitude, route.start.longitude)
-}
-
-// Returns the box of the path that a route's start, heading and arc describe.
-fn around_path(route: Route) -> BoundingBox {
-  eastward = sin_cos_of_float(route.start_heading).sin
-  longitude = route.start.longitude
-  (west, east) = if route.start.is_pole() or eastward == 0.0 {
-    meridians(route)
-  } else if eastward > 0.0 {
-    (longitude, longitude + longitude_covered(route))
-  } else {
-    (longitude - longitude_covered(route), longitude)
-  }
-
-  with_sides(route, west, east)
-}
-
-// Returns the box that has the route's latitudes, and these sides.
-fn with_sides(route: Route, west: Degrees, east: Degrees) -> BoundingBox {
   (south, north) = latitudes(route)
-  BoundingBox(south, west, north, east) catch _ { panic("latitudes are from -90 to 90") }
+
+  // A shortest route needs no longitudes besides its ends'.
+  start = route.start.longitude
+  (west, east) = if shortest.stays_between_ends(route) { (start, start) } else { longitudes(route) }
+  path = BoundingBox(south, west, north, east) catch _ { panic("latitudes are from -90 to 90") }
+
+  // The end is exact, so close to a pole its longitude needn't be the one that the floats lead to.
+  path.join(BoundingBox.at(route.start)).join(BoundingBox.at(route.end))
 }
 
 // A route is furthest south and north at its ends, or where a pole is abreast.
@@ -52,6 +30,15 @@ fn latitudes(route: Route) -> (Degrees, Degrees) {
   south = if south_pole.ahead <= route.arc { south_pole.left.abs() - 90.0 } else { end }
   north = if north_pole.ahead <= route.arc { 90.0 - north_pole.left.abs() } else { end }
   (round_down_ignoring_error(min(start, south)), round_up_ignoring_error(max(start, north)))
+}
+
+// Returns the west and east edges of the path that a route's start, heading and arc describe.
+fn longitudes(route: Route) -> (Degrees, Degrees) {
+  eastward = sin_cos_of_float(route.start_heading).sin
+  if route.start.is_pole() or eastward == 0.0 { return meridians(route) }
+
+  (start, covered) = (route.start.longitude, longitude_covered(route))
+  if eastward > 0.0 { (start, start + covered) } else { (start - covered, start) }
 }
 
 // Returns the west and east edges for a route that runs along meridians. It takes a new one each
