@@ -69,11 +69,14 @@ None.
   a place off the pole again just before the route ends there, and the box holds that place. If it
   also starts within about 0.1° of the pole, there can be too many such places to try. The box then
   keeps the longitudes of those that weren't tried, which come to under 0.1°.
-- The nearest place is what the route gives at a fraction from 0 to 1, which is exactly 0 or 1 at an
-  end. If both ends, several laps or the whole route are equally near to within a step, it's the
-  earliest. A place is on neither side within a step of the route's great circle.
-- "Within a step" includes exactly one step. If a route leads away from a place and later comes back,
-  its start wins unless the route then gets more than a step nearer.
+- Ties for the nearest place go to the earliest, so to the first lap. Distances tie if they're within
+  a step, which includes exactly one step. Whether the start wins depends on the route:
+  - If it ends before it comes abreast of the place, the start wins unless the end is over a step nearer.
+  - If it leads away and later comes abreast, the start wins unless it then gets over a step nearer.
+  - If it leads toward the place and comes abreast, the start wins if all of it is equally near.
+- A nearest place at an end has a fraction of exactly 0 or 1. An end is preferred to a point that only
+  differs from it by rounding, and is no nearer.
+- A place is on neither side within a step of the route's great circle, or exactly a step from it.
 - Stretches are in order of travel, and never overlap or touch. A route that starts inside enters at
   exactly 0, and one that ends inside leaves at exactly 1. Edges, a mere touch and a pole that the box
   reaches all count as inside.

@@ -82,14 +82,7 @@ pub fn Sphere.nearest(self, route: Route, place: Position) -> Nearest {
   claim result.place == route.at(result.fraction)
   claim identical(result.distance, @distance(place, result.place))
 
-  fraction = nearest.fraction_for(place, route)
-  found = route.at(fraction) catch _ { panic("a route has a place at every fraction of it") }
-  Nearest {
-    fraction,
-    place: found,
-    distance: @distance(place, found),
-    side: nearest.side_of(place, route),
-  }
+  nearest.on_route(route, place, self)
 }
 
 // Returns the smallest box that holds every place within a distance of this one, with its edges
