@@ -76,3 +76,14 @@ pub fn telling_fractions() -> List<F64> {
   for i in 1..=48 { fractions.push(1.0 - F64(i).ldexp(-53)) }
   fractions
 }
+
+// Bisects between a number that fails a test and one that passes, for the first that passes.
+pub fn first_passing(failing: F64, passing: F64, passes: fn(F64) -> Bool) -> F64 {
+  var outside = failing, inside = passing
+  for _ in 0..64 {
+    middle = (outside + inside) / 2.0
+    if passes(middle) { inside = middle } else { outside = middle }
+  }
+
+  inside
+}
