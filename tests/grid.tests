@@ -25,7 +25,7 @@ test "a refused grid size says why" {
 }
 
 // Grows the box of just one place on the Earth.
-fn around(place: Position, meters: F64, size: Degrees) -> BoundingBox {
+fn grown(place: Position, meters: F64, size: Degrees) -> BoundingBox {
   Sphere.earth().grow(BoundingBox.at(place), meters, Grid(size))
 }
 
@@ -34,8 +34,8 @@ fn put_on_grid(box: BoundingBox, size: Degrees) -> BoundingBox {
 }
 
 test "a grown box is put on a grid, across the date line too" {
-  expect around(Position(51.47, -0.4543), 100e3, 0.01) == BoundingBox(50.57, -1.9, 52.37, 0.99)
-  expect around(Position(51.878, -176.646), 400e3, 0.25) == BoundingBox(48.25, 177.5, 55.5, -170.75)
+  expect grown(Position(51.47, -0.4543), 100e3, 0.01) == BoundingBox(50.57, -1.9, 52.37, 0.99)
+  expect grown(Position(51.878, -176.646), 400e3, 0.25) == BoundingBox(48.25, 177.5, 55.5, -170.75)
 }
 
 test "growing by nothing puts the given box on the grid" {
@@ -57,9 +57,9 @@ test "an edge on a line stays there, and one that's a step past it goes on to th
 }
 
 test "an edge that's rounded to a pole doesn't take the box all the way around" {
-  expect around(Position(80, 10), 1100e3, 1) == BoundingBox(70, -72, 90, 92)
-  expect around(Position(-80, 10), 1100e3, 1) == BoundingBox(-90, -72, -70, 92)
-  expect around(Position(85, 10), 1100e3, 1) == BoundingBox(75, -180, 90, 180)
+  expect grown(Position(80, 10), 1100e3, 1) == BoundingBox(70, -72, 90, 92)
+  expect grown(Position(-80, 10), 1100e3, 1) == BoundingBox(-90, -72, -70, 92)
+  expect grown(Position(85, 10), 1100e3, 1) == BoundingBox(75, -180, 90, 180)
 }
 
 test "a pole by itself is on every grid" {
@@ -83,12 +83,12 @@ test "sides that meet or pass each other go all the way around" {
 
 test "growing takes the coarsest and the finest grid, and refuses a bad size or distance" {
   place = Position(51.47, -0.4543)
-  expect around(place, 100e3, 90) == BoundingBox(0, -90, 90, 90)
-  expect around(place, 100e3, 0.000_000_001) == Sphere.earth().grow(BoundingBox.at(place), 100e3)
-  expect around(place, 100e3, each(0, -1)) fails :not_positive(_)
-  expect around(place, 100e3, each(0.7, 4, 180)) fails :does_not_divide_90(_)
-  expect around(place, -1.0, 1) fails :negative_distance
-  expect around(place, F64.nan(), 1) fails :not_finite
+  expect grown(place, 100e3, 90) == BoundingBox(0, -90, 90, 90)
+  expect grown(place, 100e3, 0.000_000_001) == Sphere.earth().grow(BoundingBox.at(place), 100e3)
+  expect grown(place, 100e3, each(0, -1)) fails :not_positive(_)
+  expect grown(place, 100e3, each(0.7, 4, 180)) fails :does_not_divide_90(_)
+  expect grown(place, -1.0, 1) fails :negative_distance
+  expect grown(place, F64.nan(), 1) fails :not_finite
 }
 
 // 90° is 2^10 * 3^2 * 5^10 steps, so this can be any grid that there is. Half are 0.1° or more.
@@ -177,7 +177,7 @@ fn plain_box(route: Route) -> BoundingBox fails nothing { route.bounding_box() }
 
 fn plain_growth(box: BoundingBox) -> BoundingBox fails BadNumber { Sphere.earth().grow(box, 100e3) }
 
-test "a caller without a grid has no new failure to list" {
+test "a call without a grid can't fail because of one" {
   place = Position(51.47, -0.4543)
   expect plain_growth(plain_box(Route(place, place))).north == 52.369320364
 }
