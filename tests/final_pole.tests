@@ -1,12 +1,8 @@
 // The box of a route that ends at a pole.
 
-import globe { BoundingBox, Degrees, Displacement, Grid, Position, Route, Sphere }
+import globe { BoundingBox, Degrees, Grid, Position, Route, Sphere }
 import random { Rng }
 import ./helpers { any_angle, any_place, degree_sphere, first_passing, journey, telling_fractions }
-
-fn on_earth(start: Position, heading: F64, meters: F64) -> Route {
-  Sphere.earth().route(start, Displacement(heading, meters))
-}
 
 // Returns the first length at which a route ends at a pole, coming from one where it doesn't.
 fn length_to_pole(start: Position, heading: F64, off_pole: F64, at_pole: F64) -> F64 {
@@ -69,34 +65,34 @@ test "a route that's a hair off a meridian gains nothing from its last half step
 
 // Each of these goes between 0.499 and 0.5 of a step past the pole.
 test "a route that ends at a pole gains nothing from the very end of its last half step" {
-  north = on_earth(Position(27.72, 33), 0.0, 6_925_229.597)
+  north = journey(Position(27.72, 33), 0.0, 6_925_229.597, on: Sphere.earth())
   expect north.end == Position.north_pole()
   expect north.bounding_box() == BoundingBox(27.72, 33, 90, 33)
   expect north.bounding_box(Grid(1)) == BoundingBox(27, 33, 90, 33)
 
-  south = on_earth(Position(-84.928, -120), 180.0, 563_981.447)
+  south = journey(Position(-84.928, -120), 180.0, 563_981.447, on: Sphere.earth())
   expect south.end == Position.south_pole()
   expect south.bounding_box() == BoundingBox(-90, -120, -84.928, -120)
 }
 
 test "a route from the other pole gains nothing from the very end of its last half step" {
-  route = on_earth(Position.north_pole(), 147.0, 20_015_114.44209147)
+  route = journey(Position.north_pole(), 147.0, 20_015_114.44209147, on: Sphere.earth())
   expect route.end == Position.south_pole()
   expect route.bounding_box() == BoundingBox(-90, 33, 90, 33)
 }
 
 test "a route off a meridian gains nothing from the very end of its last half step" {
-  route = on_earth(Position(27.72, 33), 0.00000000001, 6_925_229.597)
+  route = journey(Position(27.72, 33), 0.00000000001, 6_925_229.597, on: Sphere.earth())
   expect route.end == Position.north_pole()
   expect route.bounding_box().west == 33 and 34 < route.bounding_box().east < 34.1
 }
 
 test "a millimeter past a pole adds the far meridian, and a millimeter short of it doesn't" {
-  past = on_earth(Position(27.72, 33), 0.0, 6_925_229.598)
+  past = journey(Position(27.72, 33), 0.0, 6_925_229.598, on: Sphere.earth())
   expect past.end == Position(89.999999991, -147)
   expect past.bounding_box() == BoundingBox(27.72, -147, 90, 33)
 
-  short = on_earth(Position(27.72, 33), 0.0, 6_925_229.596)
+  short = journey(Position(27.72, 33), 0.0, 6_925_229.596, on: Sphere.earth())
   expect short.bounding_box() == BoundingBox(27.72, 33, 89.999999992, 33)
 }
 

@@ -25,15 +25,15 @@ pub fn angle_between(a: F64, b: F64) -> F64 { ((a - b + 180.0).floor_mod(360.0) 
 // Returns a box for a test in which only the longitudes matter.
 pub fn band(west: Degrees, east: Degrees) -> BoundingBox { BoundingBox(0, west, 10, east) }
 
-// Returns a route on a heading, whose length is in degrees.
-pub fn journey(start: Position, heading: F64, arc: F64) -> Route {
-  degree_sphere().route(start, Displacement(heading, arc))
+// Returns a route on a heading. Its length is in degrees, unless it's on another sphere.
+pub fn journey(start: Position, heading: F64, length: F64, on: Sphere = degree_sphere()) -> Route {
+  on.route(start, Displacement(heading, length))
 }
 
 // Returns a route on the Earth that's some number of circumferences long.
 pub fn laps(start: Position, heading: F64, turns: F64) -> Route {
   earth = Sphere.earth()
-  earth.route(start, Displacement(heading, turns * earth.circumference()))
+  journey(start, heading, turns * earth.circumference(), on: earth)
 }
 
 pub fn tokyo_to_san_francisco() -> Route {

@@ -3,22 +3,19 @@
 
 import globe { BoundingBox, Degrees, Position, Route }
 import random
-import ./helpers { any_place, any_route, journey, laps, telling_fractions }
+import ./helpers { any_place, any_route, first_passing, journey, laps, telling_fractions }
 import ./helpers { tokyo_to_san_francisco }
 
-// Bisects for where a route turns from northward to southward, or back, going by its own heading.
+// Returns the places just before and after each turn from northward to southward, or back, going by
+// the route's own heading.
 fn turning_places(route: Route) -> List<Position> {
   var places = List<Position>()
   for part in 0..16 {
-    var low = F64(part) / 16.0, high = F64(part + 1) / 16.0
-    northward = is_northward(route, low)
-    if is_northward(route, high) == northward { continue }
-    for _ in 0..52 {
-      middle = (low + high) / 2.0
-      if is_northward(route, middle) == northward { low = middle } else { high = middle }
-    }
-
-    places.extend([route.at(low), route.at(high)])
+    (from, to) = (F64(part) / 16.0, F64(part + 1) / 16.0)
+    northward = is_northward(route, from)
+    if is_northward(route, to) == northward { continue }
+    turned = first_passing(from, to, fraction => is_northward(route, fraction) != northward)
+    places.extend([route.at(turned.nextafter(0.0)), route.at(turned)])
   }
 
   places
