@@ -1,6 +1,6 @@
 import globe { BoundingBox, Degrees, Displacement, Position, Sphere }
 import random
-import ./helpers { any_angle, any_place, degree_sphere }
+import ./helpers { any_angle, any_place, any_sphere, degree_sphere }
 
 test "a box grows more in longitude away from the equator" {
   // asin(sin(10) / cos(60)) is 20.3220370165, and every edge is rounded outward.
@@ -91,8 +91,8 @@ test "a place that measures as near enough is inside on a tiny sphere too" {
 // Beside a pole, distances are at their shortest, and their last digits decide the longitude.
 test "growing by the distance to a place beside a pole reaches it, on any sphere" (seed: u32) {
   var rng = random.new(seed)
-  for _ in 0..100 {
-    sphere = Sphere((1.0 + rng.float()).ldexp(rng.below(2041) / 2.pow(rng.below(10)) - 1022))
+  for _ in 0..200 {
+    sphere = any_sphere(edit rng)
 
     // The pole, the center and the circle's widest place make a right triangle. Its sides are whole
     // steps, by Euclid's formula, so rounding up to a step leaves no room for error.

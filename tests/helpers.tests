@@ -19,6 +19,19 @@ pub fn any_angle(edit rng: Rng) -> Degrees {
 
 pub fn any_place(edit rng: Rng) -> Position { Position(any_angle(edit rng), any_angle(edit rng)) }
 
+// Each power of ten is as likely, from a step up to 10° further from the pole than `at_least`.
+pub fn near_a_pole(edit rng: Rng, at_least: Degrees = 0) -> Position {
+  away = at_least + Degrees.units(rng.below(10.pow(1 + rng.below(10))))
+  Position(if rng.below(2) == 0 { 90 - away } else { away - 90 }, any_angle(edit rng))
+}
+
+// Half of these radii are spread evenly over the powers of two, from 2e-308 to 1e307. The rest are
+// crowded toward the smallest, whose short distances have the fewest digits.
+pub fn any_sphere(edit rng: Rng) -> Sphere {
+  crowding = if rng.below(2) == 0 { 1 } else { 2.pow(rng.below(10)) }
+  Sphere((1.0 + rng.float()).ldexp(rng.below(2041) / crowding - 1022))
+}
+
 // Returns how far apart two headings are, from 0 to 180.
 pub fn angle_between(a: F64, b: F64) -> F64 { ((a - b + 180.0).floor_mod(360.0) - 180.0).abs() }
 

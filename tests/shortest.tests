@@ -1,8 +1,8 @@
 // The sides of a shortest route's box.
 
-import globe { BoundingBox, Degrees, Grid, Position, Route, Sphere }
+import globe { BoundingBox, Degrees, Grid, Position, Route }
 import random
-import ./helpers { any_angle, any_place, degree_sphere, telling_fractions }
+import ./helpers { any_place, any_sphere, degree_sphere, near_a_pole, telling_fractions }
 
 // Whether a place is within three steps of a meridian, along its parallel.
 fn is_beside(place: Position, longitude: Degrees) -> Bool {
@@ -42,15 +42,14 @@ test "a shortest route's side on the date line is spelled as usual" {
 test "a shortest route's sides are exactly its ends' longitudes, and lose no place" (seed: u32) {
   var rng = random.new(seed)
   fractions = telling_fractions()
-  for _ in 0..20 {
+  for _ in 0..30 {
     start = any_place(edit rng)
-    from_pole = Degrees.units(rng.below(10.pow(rng.below(12)))) + 0.1
-    latitude = (90 - from_pole) * (2 * rng.below(2) - 1)
-    end = Position(latitude, start.longitude + any_angle(edit rng))
-    if start.is_pole() or end == start.opposite() { continue }
+    aim = if rng.below(3) > 0 { near_a_pole(edit rng, at_least: 0.1) } else { any_place(edit rng) }
+    end = Position(aim.latitude, start.longitude + aim.longitude)
+    if start.is_pole() or end.latitude.abs() > 89.9 or end == start.opposite() { continue }
 
     ends = BoundingBox.at(start).join(BoundingBox.at(end))
-    sphere = Sphere(10.0.pow(600.0 * rng.float() - 300.0))
+    sphere = any_sphere(edit rng)
     for route in [Route(start, end), sphere.route(start, sphere.subtract(end, start))] {
       box = route.bounding_box()
       expect (box.west, box.east) == (ends.west, ends.east)

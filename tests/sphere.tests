@@ -1,7 +1,7 @@
-import globe { Degrees, Displacement, NoSingleRoute, Position, Sphere }
+import globe { Displacement, NoSingleRoute, Position, Sphere }
 import math { pi }
-import random { Rng }
-import ./helpers { angle_between, any_angle, any_place, degree_sphere }
+import random
+import ./helpers { angle_between, any_angle, any_place, any_sphere, degree_sphere, near_a_pole }
 import ./known_routes { known_routes }
 
 test "distances match a reference to 15 digits" {
@@ -66,8 +66,8 @@ test "opposite points have no single route" (place: Position) {
 
 test "adding a difference arrives at the other place" (seed: u32) {
   var rng = random.new(seed)
-  sphere = Sphere(10.0.powi(rng.below(400) - 200))
   for _ in 0..100 {
+    sphere = any_sphere(edit rng)
     (start, end) = (any_place(edit rng), any_place(edit rng))
     if end == start.opposite() { continue }
     expect sphere.add(start, sphere.subtract(end, start)) == end
@@ -97,12 +97,6 @@ test "scaling a difference drops its correction, and interpolating at 0 keeps it
   expect difference.interpolate(rebuilt, 0.0) == difference
 }
 
-// Each power of ten is as likely, from a step up to 10° away.
-fn near_a_pole(edit rng: Rng) -> Position {
-  away = Degrees.units(rng.below(10.pow(1 + rng.below(10))))
-  Position(if rng.below(2) == 0 { 90 - away } else { away - 90 }, any_angle(edit rng))
-}
-
 test "adding a difference arrives at any distance from a pole" (seed: u32) {
   var rng = random.new(seed)
   earth = Sphere.earth()
@@ -128,8 +122,8 @@ test "a difference's heading and distance lead to all but the same place, from a
   seed: u32,
 ) {
   var rng = random.new(seed)
-  sphere = Sphere(10.0.powi(rng.below(400) - 200))
   for _ in 0..100 {
+    sphere = any_sphere(edit rng)
     start = any_place(edit rng)
     end = if rng.below(2) == 0 { any_place(edit rng) } else { near_a_pole(edit rng) }
     if end == start.opposite() { continue }

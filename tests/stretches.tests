@@ -1,7 +1,7 @@
-import globe { BoundingBox, Degrees, Displacement, Position, Route, Sphere, Stretch, TooManyTurns }
+import globe { BoundingBox, Degrees, Position, Route, Sphere, Stretch, TooManyTurns }
 import random { Rng }
-import ./helpers { any_place, any_route, degree_sphere, journey, laps, telling_fractions }
-import ./helpers { tokyo_to_san_francisco }
+import ./helpers { any_place, any_route, any_sphere, degree_sphere, journey, laps }
+import ./helpers { telling_fractions, tokyo_to_san_francisco }
 
 const whole_route = Stretch { enter: 0.0, leave: 1.0 }
 
@@ -87,10 +87,15 @@ test "every lap is listed, and a new lap doesn't cut a stretch" {
 
 test "a hundred turns are listed, on a sphere of any size" (seed: u32) {
   var rng = random.new(seed)
-  sphere = Sphere((1.0 + rng.float()).ldexp(rng.below(2000) - 1000))
-  route = sphere.route(Position(0, 0), Displacement(90.0, 100.0 * sphere.circumference()))
-  stretches = route.stretches_inside(BoundingBox(-10, -18, 10, 18))
-  expect stretches.size == 101 and stretches[100].leave == 1.0
+  for _ in 0..4 {
+    sphere = any_sphere(edit rng)
+    length = 100.0 * sphere.circumference()
+    if not length.is_finite() { continue }  // No displacement is that long.
+
+    route = journey(Position(0, 0), 90.0, length, on: sphere)
+    stretches = route.stretches_inside(BoundingBox(-10, -18, 10, 18))
+    expect stretches.size == 101 and stretches[100].leave == 1.0
+  }
 }
 
 test "more than a hundred turns are refused" {
