@@ -4,6 +4,10 @@ import globe { BoundingBox, Degrees, Grid, Position, Route }
 import random
 import ./helpers { any_place, any_sphere, degree_sphere, near_a_pole, telling_fractions }
 
+fn box_of_ends(start: Position, end: Position) -> BoundingBox {
+  BoundingBox.at(start).join(BoundingBox.at(end))
+}
+
 // Whether a place is within three steps of a meridian, along its parallel.
 fn is_beside(place: Position, longitude: Degrees) -> Bool {
   degree_sphere().distance(place, Position(place.latitude, longitude)) <= 3e-9
@@ -48,11 +52,11 @@ test "a shortest route's sides are exactly its ends' longitudes, and lose no pla
     end = Position(aim.latitude, start.longitude + aim.longitude)
     if start.is_pole() or end.latitude.abs() > 89.9 or end == start.opposite() { continue }
 
-    ends = BoundingBox.at(start).join(BoundingBox.at(end))
+    ends = box_of_ends(start, end)
     sphere = any_sphere(edit rng)
     for route in [Route(start, end), sphere.route(start, sphere.subtract(end, start))] {
       box = route.bounding_box()
-      expect (box.west, box.east) == (ends.west, ends.east)
+      expect (box.west, box.east) == (ends.west, ends.east) and box.covers(ends)
       for fraction in fractions { expect box.contains(route.at(fraction)) }
     }
   }
@@ -76,20 +80,33 @@ test "a box holds a place that's a step past an end 0.001° from a pole" {
   expect route.bounding_box().contains(last)
 }
 
-test "the sides of a short route's box are at its ends, the narrower way around" (seed: u32) {
+test "a shortest route that ends beside a pole has its sides beside its ends" (seed: u32) {
   var rng = random.new(seed)
   for _ in 0..100 {
-    (start, end) = (any_place(edit rng), any_place(edit rng))
-    if end == start.opposite() { continue }
-    box = Route(start, end).bounding_box()
-    ends = BoundingBox.at(start).join(BoundingBox.at(end))
+    (start, end) = (any_place(edit rng), near_a_pole(edit rng))
+    if end.latitude.abs() <= 89.9 or end.is_pole() or end == start.opposite() { continue }
+
+    (box, ends) = (Route(start, end).bounding_box(), box_of_ends(start, end))
     expect box.covers(ends)
-    if end.latitude.abs() <= 89.9 or end.is_pole() {
+    expect box.west == ends.west or is_beside(end, box.west)
+    expect box.east == ends.east or is_beside(end, box.east)
+    expect box.width() - ends.width() < 0.1
+  }
+}
+
+test "a shortest route from a pole, or to one, is at most a step wider than its ends" (seed: u32) {
+  var rng = random.new(seed)
+  for _ in 0..50 {
+    (pole, place) = (Position(Degrees(180 * rng.below(2) - 90), 0), any_place(edit rng))
+    if place == pole.opposite() { continue }
+
+    for (start, end) in [(pole, place), (place, pole)] {
+      // The test above has the routes that end beside a pole.
+      if 89.9 < end.latitude.abs() < 90 { continue }
+
+      (box, ends) = (Route(start, end).bounding_box(), box_of_ends(start, end))
+      expect box.covers(ends)
       expect box.width() - ends.width() <= 0.000_000_001
-    } else {
-      expect box.west == ends.west or is_beside(end, box.west)
-      expect box.east == ends.east or is_beside(end, box.east)
-      expect box.width() - ends.width() < 0.1
     }
   }
 }
