@@ -1,6 +1,28 @@
-// README.md's examples of a flight and an area, and of a grid. Keep the two files alike.
+// README.md's examples, word for word. The last test fails if one isn't copied here.
 
-import globe { BoundingBox, Grid, Position, Route, Sphere }
+import globe { BoundingBox, Displacement, Grid, Position, Route, Sphere }
+
+test "crossing the Pacific" {
+  earth = Sphere.earth()  // In meters. `Sphere(3389.5)` is Mars in kilometers.
+  tokyo = Position(35.5494, 139.7798)
+  san_francisco = Position(37.6213, -122.379)
+
+  flight = earth.subtract(san_francisco, tokyo)
+  expect flight.distance.round() == 8_285_651.0 and flight.heading.round() == 55.0
+  expect earth.add(tokyo, flight) == san_francisco
+  expect earth.add(tokyo, Displacement(heading: 90.0, distance: 5e6)).longitude < 0
+
+  route = Route(tokyo, san_francisco)
+  expect route.at(0.5) == globe.average([tokyo, san_francisco])
+  expect route.carry(flight.heading).round() == 123.0
+  expect Route(tokyo, tokyo.opposite()) fails globe.NoSingleRoute { .. }
+
+  expect Position(10, 190) == Position(10, -170) and Position(90, 5) == Position(90, 77)
+
+  box = BoundingBox.at(tokyo).join(BoundingBox.at(san_francisco))
+  expect box.crosses_date_line() and box.contains(Position(36, 180))
+  expect earth.grow(box, 6e6).contains(Position.north_pole())
+}
 
 test "checking a flight against an area" {
   flight = Route(Position(35.5494, 139.7798), Position(37.6213, -122.379))
@@ -37,4 +59,17 @@ test "asking for the weather on a grid" {
 
   // The poles and the date line have to be lines.
   expect Grid(0.7) fails :does_not_divide_90(_)
+}
+
+const readme: Str = embed "../README.md"
+const this_file: Str = embed "guide.tests"
+
+test "every example in README.md is in this file" {
+  blocks = readme.split_text("```stet\n").list()[1..]
+  expect not blocks.is_empty()
+  for block in blocks {
+    // A user imports the package by the name that they added it under.
+    example = block.cut_text("```").0.replace("import geo/globe", "import globe")
+    expect this_file.contains(example)
+  }
 }
